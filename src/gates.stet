@@ -26,6 +26,20 @@ pub spec fn count_at(gates: [Gate], index: Int) -> Int {
 
 pub spec fn events_before(times: [Time], end: Int) -> Int { times.count(time => time < end) }
 
+// An event on a boundary belongs to the later gate, and to no other.
+pub spec fn events_in(times: [Time], width: Int, index: Int) -> Int {
+  times.count(time => index * width <= time < (index + 1) * width)
+}
+
+// Whether the first `size` gates of this width hold exactly the events that they should.
+pub spec fn are_gates_of(gates: [Gate], times: [Time], width: Int, size: Int) -> Bool {
+  is_ascending(gates)
+    and (every end in 0..=size {
+      count_before(gates, end) == events_before(times, end * width)
+    })
+    and every index in 0..size { count_at(gates, index) == events_in(times, width, index) }
+}
+
 pub fn count(times: [Time], width: Width) -> List<Gate> {
   proved require times.is_sorted()
   claim is_ascending(result)
@@ -33,10 +47,7 @@ pub fn count(times: [Time], width: Width) -> List<Gate> {
     count_before(result, end) == events_before(times, end * width)
   }
 
-  // An event on a boundary belongs to the later gate, and to no other.
-  claim every index: Int {
-    count_at(result, index) == times.count(time => index * width <= time < (index + 1) * width)
-  }
+  claim every index: Int { count_at(result, index) == events_in(times, width, index) }
 
   var gates = List<Gate>()
   for time in times { add(edit gates, Gate { index: time / width, count: 1 }) }
@@ -69,4 +80,44 @@ fn add(edit gates: List<Gate>, part: Gate) {
   } else {
     gates.push(part)
   }
+}
+
+// Doubling gives the same gates as counting the events again at twice the width.
+pub proof fn doubling_recounts(gates: [Gate], times: [Time], width: Width, size: Int) {
+  require are_gates_of(gates, times, width, size), 0 <= size <= Int.max_value()
+  claim are_gates_of(doubled(gates), times, 2 * width, size / 2)
+
+  prove every end in 0..=size / 2 {
+    count_before(doubled(gates), end) == events_before(times, end * (2 * width))
+  } by {
+    prove count_before(gates, 2 * end) == events_before(times, (2 * end) * width)
+  }
+
+  prove every index in 0..size / 2 {
+    count_at(doubled(gates), index) == events_in(times, 2 * width, index)
+  } by {
+    adjacent_pair(times, width, index)
+  }
+}
+
+proof fn adjacent_pair(times: [Time], width: Width, index: Int) {
+  claim events_in(times, 2 * width, index)
+    == events_in(times, width, 2 * index) + events_in(times, width, 2 * index + 1)
+}
+
+// A gate that's listed has an event in it, so it reaches into any range that holds all the events.
+pub proof fn gate_overlaps(
+  gates: [Gate],
+  gate: Gate,
+  times: [Time],
+  width: Width,
+  from: Int,
+  to: Int,
+) {
+  require is_ascending(gates), gates.has(gate), every time in times { from <= time <= to }
+  claim if count_at(gates, gate.index) == events_in(times, width, gate.index) {
+    from < (gate.index + 1) * width and gate.index * width <= to
+  }
+
+  prove count_at(gates, gate.index) >= 1
 }

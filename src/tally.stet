@@ -1,0 +1,53 @@
+// Keeps the sums that the variance at one gate width needs, without keeping the gates.
+import ./gates { Gate, Width, count_at, count_before, is_ascending }
+
+pub type Tally {
+  pub readonly width: Width,
+  pub readonly gate_count: Int,  // Later gates aren't covered, since the run ends inside them.
+  pub readonly events: Int = 0,
+  pub readonly squares: i128 = 0,
+  // The latest gate, which the next batch may add to.
+  pub readonly open: Gate = Gate { index: 0, count: 0 },
+  pub readonly counted: ProofOnly<List<Gate>> = proof_only([]),
+}
+  claim is_ascending(@counted) and every gate in @counted { gate.index < @gate_count }
+  claim @open == (@counted.last() else Gate { index: 0, count: 0 })
+  claim @events == @counted.sum(gate => gate.count)
+  claim @squares == @counted.sum(gate => gate.count * gate.count)
+
+pub fn Tally.new(width: Width, span: Int) -> Tally { Tally { width, gate_count: span / width } }
+
+// Adds the gates of one batch of events. Its first gate may be the last batch's last.
+pub fn Tally.add(edit self, batch: [Gate]) {
+  proved require is_ascending(batch),
+    every gate in batch { gate.index >= min(@open.index, @gate_count) }
+  claim @events == old @events + count_before(batch, @gate_count)
+  claim every index in 0..@gate_count {
+    count_at(@counted, index) == count_at(old @counted, index) + count_at(batch, index)
+  }
+
+  claim @open.index == old @open.index
+    or any gate in batch { gate.index == @open.index < @gate_count }
+
+  for part in batch {
+    if part.index < @gate_count { @add_part(part) }
+  }
+}
+
+fn Tally.add_part(edit self, part: Gate) {
+  proved require part.count >= 1, @open.index <= part.index < @gate_count
+  claim @events == old @events + part.count and @open.index == part.index
+  claim every index: Int {
+    count_at(@counted, index)
+      == count_at(old @counted, index) + if index == part.index { part.count } else { 0 }
+  }
+
+  before = if part.index == @open.index { @open.count } else { 0 }
+  after = before + part.count
+  @events += part.count
+  @squares += i128(part.count) * (before + after)  // This is after² - before².
+  @open = Gate { index: part.index, count: after }
+  @counted = proof_only(
+    if before == 0 { @counted + [@open] } else { @counted[..@counted.size - 1] + [@open] },
+  )
+}
