@@ -1,0 +1,72 @@
+// Holds a run's events, and serves them to acquisition.stet.
+//
+// A run is a file of signed 64-bit little-endian timestamps. The buffer is a read-only mapping of
+// that file, so it may be larger than memory, and nothing here changes after it's opened.
+// cc:
+#include <errno.h>
+#include <fcntl.h>
+#include <stdlib.h>
+#include <string.h>
+#include <sys/mman.h>
+#include <sys/stat.h>
+#include <unistd.h>
+#include "stet.h"
+
+_Static_assert(__BYTE_ORDER__ == __ORDER_LITTLE_ENDIAN__, "timestamps are served as they're stored");
+
+struct EventBuffer {
+  int64_t *timestamps;  // NULL if there are none, since an empty file can't be mapped.
+  int64_t size;
+};
+
+static void acquisition_free_EventBuffer(EventBuffer *self) {
+  if (self->timestamps) munmap(self->timestamps, self->size * sizeof(int64_t));
+  free(self);
+}
+
+// Fills in an empty buffer. Returns NULL, or else what's wrong.
+static const char *map_run(int file, EventBuffer *buffer) {
+  struct stat status;
+  if (fstat(file, &status) != 0) return strerror(errno);
+  if (!S_ISREG(status.st_mode)) return "it isn't a regular file";
+  if (status.st_size % sizeof(int64_t) != 0) return "it isn't a whole number of 8-byte timestamps";
+  if (status.st_size == 0) return NULL;
+
+  void *mapping = mmap(NULL, status.st_size, PROT_READ, MAP_SHARED, file, 0);
+  if (mapping == MAP_FAILED) return strerror(errno);
+  buffer->timestamps = mapping;
+  buffer->size = status.st_size / sizeof(int64_t);
+
+  // A negative timestamp anywhere else is out of order.
+  return buffer->timestamps[0] < 0 ? "its first timestamp is negative" : NULL;
+}
+
+static StetOutcome acquisition_EventBuffer_open(Text run, StetOutcome ok(EventBuffer *result)) {
+  int file = open(run.data, O_RDONLY | O_NONBLOCK);  // A named pipe would block otherwise.
+  if (file < 0) return stet_fail("%s", strerror(errno));
+
+  EventBuffer *buffer = calloc(1, sizeof *buffer);
+  if (!buffer) abort();
+  const char *problem = map_run(file, buffer);
+  close(file);
+  if (!problem) return ok(buffer);
+
+  acquisition_free_EventBuffer(buffer);
+  return stet_fail("%s", problem);
+}
+
+static int64_t acquisition_EventBuffer_size(EventBuffer *self) { return self->size; }
+
+static IntOrNone acquisition_EventBuffer_find_disorder(EventBuffer *self) {
+  for (int64_t at = 1; at < self->size; at++) {
+    if (self->timestamps[at] < self->timestamps[at - 1]) return (IntOrNone){true, at};
+  }
+  return (IntOrNone){.is_some = false};
+}
+
+static IntList acquisition_EventBuffer_window(EventBuffer *self, int64_t start, int64_t size,
+                                              int64_t earliest) {
+  (void)earliest;  // The caller checks the answer against this.
+  if (start > self->size || size > self->size - start) abort();
+  return (IntList){size > 0 ? self->timestamps + start : NULL, size};
+}

@@ -1,0 +1,10 @@
+Runs for the tests. `od -An -td8 FILE` prints one.
+
+| File | Timestamps |
+|-|-|
+| small.run | 1000, 1009, 1010, 1010, 1010, 1039, 1040, 1049, 1050, 1055 |
+| longest.run | 0, 0, 2^63 - 2, 2^63 - 1 |
+| out-of-order.run | 10, 20, 30, 29, 50 |
+| negative.run | -1, 5 |
+| torn.run | 1, and seven bytes of the next |
+| empty.run | None |
