@@ -8,6 +8,8 @@ pub type Time = Int where it >= 0
 pub type Width = Int where it >= 1
 pub data Gate { index: Int, count: Int }
 
+pub fn seconds(nanoseconds: Int) -> F64 { F64(nanoseconds) / 1e9 }
+
 // Whether the gates are in order, with none listed twice and none empty.
 pub spec fn is_ascending(gates: [Gate]) -> Bool {
   (every gate in gates { gate.index >= 0 and gate.count >= 1 })

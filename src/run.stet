@@ -5,6 +5,10 @@ import ./ladder { Ladder }
 
 pub data Run { events: Size, ladder: Ladder }
 
+// The measured count rate per second. The first and last events bound the span, so it holds one
+// fewer interval than there are events.
+pub fn Run.rate(self) -> F64 { F64(@events - 1) / gates.seconds(@ladder.span) }
+
 pub type Unusable = out_of_order(position: Size) | too_short
 
 pub Unusable is Shown {

@@ -1,0 +1,42 @@
+// Writes the results for a person to read.
+import unicode { Align }
+import ./curve { Point }
+import ./run { Run }
+
+pub fn summary(run: Run) -> Text {
+  span = exact_decimal(run.ladder.span, 9)
+  "{run.events} events in {span} s, at {significant(run.rate(), 6)} per s\n"
+}
+
+pub fn curve_table(points: [Point]) -> Text {
+  var rows: List<List<Text>> = [["width/us", "gates", "events", "Y"]]
+  for point in points {
+    rows.push([
+      exact_decimal(point.width, 3),
+      "{point.gate_count}",
+      "{point.events}",
+      point.measured.to_fixed(6),
+    ])
+  }
+
+  unicode.format_table(rows, List.filled(rows[0].size, Align.right))
+}
+
+// Moves the decimal point to the left, as from nanoseconds to a larger unit.
+fn exact_decimal(number: Int, places: Int) -> Text {
+  var whole = number, shown = places
+  while shown > 0 and whole % 10 == 0 {
+    whole /= 10
+    shown -= 1
+  }
+
+  unit = 10.pow(shown)
+  if shown == 0 { "{whole}" } else { "{whole / unit}.{(whole % unit).zero_pad(shown)}" }
+}
+
+fn significant(number: F64, digits: Int) -> Text { number.to_fixed(places_for(number, digits)) }
+
+// The decimal places that show this many significant digits of a number.
+fn places_for(number: F64, digits: Int) -> Int {
+  (F64(digits - 1) - number.abs().log10().floor()).to_int_clamped(0, 100)
+}
