@@ -1,16 +1,18 @@
 // The Feynman curve: the excess of the variance-to-mean ratio over 1, at each gate width.
+import ./dead_time { DeadTime }
 import ./gates { Width }
 import ./ladder { Ladder }
 import ./tally { Tally }
 
-pub data Point { width: Width, gate_count: Int, events: Int, measured: F64 }
+pub data Point { width: Width, gate_count: Int, events: Int, measured: F64, corrected: F64 }
 
-pub fn points(ladder: Ladder) -> List<Point> {
+pub fn points(ladder: Ladder, dead_time: DeadTime) -> List<Point> {
   ladder.tallies.map(tally => Point {
     width: tally.width,
     gate_count: tally.gate_count,
     events: tally.events,
     measured: excess(tally),
+    corrected: dead_time.corrected(excess(tally), tally.width),
   })
 }
 

@@ -1,7 +1,7 @@
 fn curve_of(times: [gates.Time], base: Width) -> List<Point> {
   var ladder = Ladder(base, times.last() else 0)
   ladder.add(times)
-  points(ladder)
+  points(ladder, DeadTime.at_rate(0, 1.0) else panic("it's never dead"))
 }
 
 test "the excess is as worked out by hand" {

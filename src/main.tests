@@ -8,26 +8,29 @@ fn feynman(arguments: Str) -> u8 {
 }
 
 test "the curve is printed" {
-  expect feynman("testdata/small.run --gate 10ns") == 0
+  expect feynman("testdata/small.run --gate 10ns --dead-time 0") == 0
   expect Stdout.out == """
     10 events in 0.000000055 s, at 163636364 per s
+    The detector was dead for 0.000% of the time
 
-    width/us  gates  events          Y
-        0.01      5       8  -0.187500
-        0.02      2       6   1.666667
+    width/us  gates  events  Y_measured  Y_corrected
+        0.01      5       8   -0.187500    -0.187500
+        0.02      2       6    1.666667     1.666667
 
     """
 }
 
-table Refused  | arguments: Str                         | message: Str {
-  torn         | "testdata/torn.run --gate 1ns"         | "whole number of 8-byte timestamps"
-  out_of_order | "testdata/out-of-order.run --gate 1ns" | "event 4 is earlier than the one before it"
-  wide_gate    | "testdata/small.run --gate 1us"        | "doesn't span two gates"
-  zero_gate    | "testdata/small.run --gate 0s"         | "must be at least 1ns"
+table Refused   | arguments: Str                              | message: Str {
+  torn          | "torn.run --gate 1ns --dead-time 0"         | "whole number of 8-byte timestamps"
+  out_of_order  | "out-of-order.run --gate 1ns --dead-time 0" | "event 4 is earlier than"
+  wide_gate     | "small.run --gate 1us --dead-time 0"        | "doesn't span two gates"
+  zero_gate     | "small.run --gate 0s --dead-time 0"         | "must be at least 1ns"
+  negative_dead | "small.run --gate 1ns --dead-time -1ns"     | "can't be negative"
+  always_dead   | "small.run --gate 1ns --dead-time 7ns"      | "mean time between events"
 }
 
 test "bad input is refused with the reason" {
   refused = each(Refused.all)
-  expect feynman(refused.arguments) == 2 and Stdout.out.is_empty()
+  expect feynman("testdata/{refused.arguments}") == 2 and Stdout.out.is_empty()
   expect Log.lines.any(line => line.contains(refused.message))
 }

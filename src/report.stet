@@ -1,21 +1,24 @@
 // Writes the results for a person to read.
 import unicode { Align }
 import ./curve { Point }
+import ./dead_time { DeadTime }
 import ./run { Run }
 
-pub fn summary(run: Run) -> Text {
+pub fn summary(run: Run, dead_time: DeadTime) -> Text {
   span = exact_decimal(run.ladder.span, 9)
   "{run.events} events in {span} s, at {significant(run.rate(), 6)} per s\n"
+    + "The detector was dead for {(100.0 * dead_time.lost).to_fixed(3)}% of the time\n"
 }
 
 pub fn curve_table(points: [Point]) -> Text {
-  var rows: List<List<Text>> = [["width/us", "gates", "events", "Y"]]
+  var rows: List<List<Text>> = [["width/us", "gates", "events", "Y_measured", "Y_corrected"]]
   for point in points {
     rows.push([
       exact_decimal(point.width, 3),
       "{point.gate_count}",
       "{point.events}",
       point.measured.to_fixed(6),
+      point.corrected.to_fixed(6),
     ])
   }
 
