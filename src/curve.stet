@@ -1,25 +1,48 @@
 // The Feynman curve: the excess of the variance-to-mean ratio over 1, at each gate width.
 import ./dead_time { DeadTime }
 import ./gates { Width }
+import ./jackknife
 import ./ladder { Ladder }
-import ./tally { Tally }
+import ./tally { Sums, Tally }
 
-pub data Point { width: Width, gate_count: Int, events: Int, measured: F64, corrected: F64 }
+pub data Point {
+  width: Width,
+  gate_count: Int,
+  events: Int,
+  measured: F64,
+  corrected: F64,
+  spread: Spread?,
+}
+
+// The corrected excess with each segment of the run left out, and the error that follows.
+pub data Spread { replicates: List<F64>, error: F64 }
 
 pub fn points(ladder: Ladder, dead_time: DeadTime) -> List<Point> {
-  ladder.tallies.map(tally => Point {
-    width: tally.width,
-    gate_count: tally.gate_count,
-    events: tally.events,
-    measured: excess(tally),
-    corrected: dead_time.corrected(excess(tally), tally.width),
+  ladder.tallies.map(tally => {
+    measured = excess(tally.sums())
+    Point {
+      width: tally.width,
+      gate_count: tally.gate_count,
+      events: tally.events,
+      measured,
+      corrected: dead_time.corrected(measured, tally.width),
+      spread: spread(tally, dead_time),
+    }
   })
 }
 
+// Returns none if a segment has no gates, or has all the events.
+fn spread(tally: Tally, dead_time: DeadTime) -> Spread? {
+  segments = tally.segments()
+  if segments.any(segment => segment.gates == 0 or segment.events == tally.events) { return none }
+  replicates =
+    segments.map(segment => dead_time.corrected(excess(tally.sums().without(segment)), tally.width))
+  Spread { replicates, error: jackknife.standard_error(replicates) }
+}
+
 // The variance is the unbiased one, so that events with no chains have no excess on average.
-fn excess(tally: Tally) -> F64 {
-  gate_count = F64(tally.gate_count)
-  mean = F64(tally.events) / gate_count
-  variance = (F64(tally.squares) - F64(tally.events) * mean) / (gate_count - 1.0)
+fn excess(sums: Sums) -> F64 {
+  mean = F64(sums.events) / F64(sums.gates)
+  variance = (F64(sums.squares) - F64(sums.events) * mean) / F64(sums.gates - 1)
   variance / mean - 1.0
 }

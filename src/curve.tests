@@ -1,3 +1,5 @@
+import ./assembly { Assembly }
+
 fn curve_of(times: [gates.Time], base: Width) -> List<Point> {
   var ladder = Ladder(base, times.last() else 0)
   ladder.add(times)
@@ -13,4 +15,17 @@ test "the excess is as worked out by hand" {
 test "a steady pulser has no variance" {
   expect curve_of(List.filled_by(1000, i => gates.Time(5 * i)), 5)
     .all(point => point.measured == -1.0)
+}
+
+test "Poisson events have the error that theory gives" {
+  plain = Assembly { source: 50_000.0, detection: 1e6, capture: 0.0, fission: 0.0 }
+  for point in curve_of(plain.arrivals(1.0, 1).map(time => gates.Time(time)), 1000)[..12] {
+    theory = (2.0 / F64(point.gate_count - 1)).sqrt()
+    expect 0.7 * theory < (try point.spread).error < 1.3 * theory
+  }
+}
+
+test "there's no error without gates in every segment, and events in two" {
+  expect curve_of([0, 40, 64], 1).map(point => point.spread is not none)[..2] == [true, false]
+  expect curve_of([0, 0, 0, 6400], 1).all(point => point.spread is none)
 }

@@ -48,3 +48,18 @@ test "any batches give the counts of a plain model" (ticks: List<u8>, base: Smal
   for batch in times.chunks(size) { ladder.add(batch) }
   expect ladder.rows() == plain_rows(times.map(time => Int(time)), base, span)
 }
+
+test "each segment has the sums of its own gates" (ticks: List<u8>, size: Small) {
+  times = ticks.sorted().map(tick => Time(tick))
+  var ladder = Ladder(1, 200)
+  for batch in times.chunks(size) { ladder.add(batch) }
+  for tally in ladder.tallies {
+    counts = List.filled_by(tally.gate_count, at => times.count(time => time / tally.width == at))
+    expect tally.segments().size == 64
+    for at, segment in tally.segments() {
+      own = counts[counts.size * at / 64..counts.size * (at + 1) / 64]
+      expect segment.gates == own.size and segment.events == own.sum()
+      expect segment.squares == own.sum(count => count * count)
+    }
+  }
+}

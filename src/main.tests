@@ -13,9 +13,9 @@ test "the curve is printed" {
     10 events in 0.000000055 s, at 163636364 per s
     The detector was dead for 0.000% of the time
 
-    width/us  gates  events  Y_measured  Y_corrected
-        0.01      5       8   -0.187500    -0.187500
-        0.02      2       6    1.666667     1.666667
+    width/us  gates  events  Y_measured  Y_corrected  error
+        0.01      5       8   -0.187500    -0.187500      -
+        0.02      2       6    1.666667     1.666667      -
 
     """
 }

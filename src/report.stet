@@ -11,7 +11,9 @@ pub fn summary(run: Run, dead_time: DeadTime) -> Text {
 }
 
 pub fn curve_table(points: [Point]) -> Text {
-  var rows: List<List<Text>> = [["width/us", "gates", "events", "Y_measured", "Y_corrected"]]
+  var rows: List<List<Text>> = [
+    ["width/us", "gates", "events", "Y_measured", "Y_corrected", "error"],
+  ]
   for point in points {
     rows.push([
       exact_decimal(point.width, 3),
@@ -19,6 +21,7 @@ pub fn curve_table(points: [Point]) -> Text {
       "{point.events}",
       point.measured.to_fixed(6),
       point.corrected.to_fixed(6),
+      point.spread?.error.to_fixed(6) else "-",
     ])
   }
 

@@ -1,5 +1,17 @@
 // Keeps the sums that the variance at one gate width needs, without keeping the gates.
 import ./gates { Gate, Width, count_at, count_before, is_ascending }
+import ./jackknife { segment_count, segment_start }
+
+// Some gates' number, their total count, and the total of their squared counts.
+pub data Sums { gates: Int, events: Int, squares: i128 }
+
+pub fn Sums.without(self, part: Sums) -> Sums {
+  Sums {
+    gates: @gates - part.gates,
+    events: @events - part.events,
+    squares: @squares - part.squares,
+  }
+}
 
 pub type Tally {
   pub readonly width: Width,
@@ -9,6 +21,8 @@ pub type Tally {
   // The latest gate, which the next batch may add to.
   pub readonly open: Gate = Gate { index: 0, count: 0 },
   pub readonly counted: ProofOnly<List<Gate>> = proof_only([]),
+  marks: List<Sums> = [],  // The sums before each segment that has been reached.
+  next_segment: Int = 0,   // The first gate of the first segment that hasn't.
 }
   claim is_ascending(@counted) and every gate in @counted { gate.index < @gate_count }
   claim @open == (@counted.last() else Gate { index: 0, count: 0 })
@@ -42,6 +56,11 @@ fn Tally.add_part(edit self, part: Gate) {
       == count_at(old @counted, index) + if index == part.index { part.count } else { 0 }
   }
 
+  while part.index >= @next_segment {
+    @marks.push(Sums { gates: @next_segment, events: @events, squares: @squares })
+    @next_segment = segment_start(@marks.size, @gate_count)
+  }
+
   before = if part.index == @open.index { @open.count } else { 0 }
   after = before + part.count
   @events += part.count
@@ -50,4 +69,19 @@ fn Tally.add_part(edit self, part: Gate) {
   @counted = proof_only(
     if before == 0 { @counted + [@open] } else { @counted[..@counted.size - 1] + [@open] },
   )
+}
+
+pub fn Tally.sums(self) -> Sums {
+  claim result.gates == @gate_count and result.events == @events and result.squares == @squares
+
+  Sums { gates: @gate_count, events: @events, squares: @squares }
+}
+
+pub fn Tally.segments(self) -> List<Sums> {
+  List.filled_by(segment_count, at => @sums_before(at + 1).without(@sums_before(at)))
+}
+
+fn Tally.sums_before(self, segment: Int) -> Sums {
+  // If no event has reached a segment, all of them are before it.
+  @marks.get(segment) else Sums { ..@sums(), gates: segment_start(segment, @gate_count) }
 }
