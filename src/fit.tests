@@ -1,0 +1,78 @@
+import ./assembly { Assembly, multiplying, record }
+import ./dead_time { DeadTime }
+
+fn feynman(alpha: F64, width: Width) -> F64 {
+  decays = alpha * F64(width) * 1e-9
+  1.0 - (1.0 - (-decays).exp()) / decays
+}
+
+// Returns a curve with no noise, at ten widths from 16 microseconds.
+fn exact_curve(excess: fn(Width) -> F64) -> List<Sample> {
+  List.filled_by(10, level => {
+    width = 16_000 << level
+    replicates = List.filled(64, excess(width))
+    Sample { width, excess: excess(width), spread: Spread { replicates, error: 1e-4 } }
+  })
+}
+
+fn samples_of(arrivals: [Int], dead_time: Time, range: Range) -> List<Sample> {
+  run = record(arrivals, dead_time, range.from)
+  detector = DeadTime.at_rate(dead_time, run.rate()) else panic("it counted them")
+  select(curve.points(run.ladder, detector), range, dead_time)
+}
+
+test "an exact curve gives back its parameters" {
+  alpha = each(20.0, 500.0, 30_000.0, 400_000.0)
+  found = fit(exact_curve(width => 1.5 * feynman(alpha, width)), 0)
+  expect found.decay_constant.value.is_near(alpha, 1e-7 * alpha)
+  expect found.amplitude.value.is_near(1.5, 1e-7)
+  expect found.excess_at(50_000).is_near(1.5 * feynman(alpha, 50_000), 1e-7)
+}
+
+test "a curve that says nothing about alpha isn't fitted" {
+  expect fit(exact_curve(_ => 1.0), 0) fails :undetermined
+  expect fit(exact_curve(width => F64(width) * 1e-6), 0) fails :undetermined
+  expect fit(exact_curve(width => -feynman(500.0, width)), 0) fails :no_excess
+  expect fit(exact_curve(width => feynman(500.0, width))[..2], 0) fails :too_few_widths
+}
+
+test "the range includes its ends, but not widths that can't be used" {
+  arrivals = multiplying.arrivals(1.0, 1)
+  inner = samples_of(arrivals, 0, Range { from: 1000, to: 8000 })
+  expect inner.map(sample => sample.width) == [1000, 2000, 4000, 8000]
+
+  all = samples_of(arrivals, 2000, Range { from: 1000, to: Int.max_value() })
+  expect all[0].width == 4000 and all[all.size - 1].width == 8_192_000
+}
+
+test "events with no chains have no decay constant" {
+  plain = Assembly { source: 10_000.0, detection: 1e6, capture: 0.0, fission: 0.0 }
+  samples = samples_of(plain.arrivals(1.0, each(0..20)), 2000, Range { from: 4000, to: 10_000_000 })
+  expect fit(samples, 2000) fails :no_excess
+}
+
+test "noise isn't taken for a bend in a range far below the decay time" {
+  arrivals = multiplying.arrivals(10.0, each(0..20))
+  expect fit(samples_of(arrivals, 0, Range { from: 4000, to: 300_000 }), 0) fails :undetermined
+}
+
+// Fits many runs, and returns how far each was from the truth, in its own standard errors.
+fn pulls(
+  assembly: Assembly,
+  duration: F64,
+  dead_time: Time,
+  range: Range,
+  runs: Size,
+) -> List<F64> {
+  List.filled_by(runs, seed => {
+    found = fit(samples_of(assembly.arrivals(duration, seed), dead_time, range), dead_time)
+    (found.decay_constant.value - assembly.decay_constant()) / found.decay_constant.error
+  })
+}
+
+test "the uncertainty matches the scatter about the true decay constant" {
+  set_time_limit(120s)
+  found = pulls(multiplying, 10.0, each(0, 4000), Range { from: 16_000, to: 40_000_000 }, 100)
+  expect (found.sum() / 100.0).abs() < 0.4
+  expect 0.8 < (found.sum(pull => pull * pull) / 100.0).sqrt() < 1.25
+}
