@@ -11,6 +11,7 @@ pub data Estimate { value: F64, error: F64 }
 pub data Fit {
   decay_constant: Estimate,  // Alpha, per second.
   amplitude: Estimate,       // The excess that very wide gates tend to.
+  widths: List<Width>,       // Those that were fitted.
   dead_time: Time,
 }
 
@@ -85,6 +86,7 @@ pub fn fit(samples: [Sample], dead_time: Time) -> Fit {
   Fit {
     decay_constant: Estimate { value: alpha, error: alpha_error },
     amplitude: Estimate { value: best.amplitude, error: amplitude_error },
+    widths: samples.map(sample => sample.width),
     dead_time,
   }
 }

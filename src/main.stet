@@ -1,6 +1,6 @@
-// feynman RUN --gate TIME --dead-time TIME
+// feynman RUN --gate TIME --dead-time TIME --fit-from TIME --fit-to TIME
 //
-// Prints a run's Feynman variance-to-mean curve.
+// Prints a run's Feynman variance-to-mean curve, and the prompt decay constant that fits it.
 import cli
 import grants
 import io
@@ -9,29 +9,32 @@ import time { NanoDuration }
 import ./acquisition { EventBuffer }
 import ./curve
 import ./dead_time { DeadTime }
+import ./fit { Range }
 import ./report
 import ./run
 
-// Computes the Feynman curve of a run. Times have units, as in 250ns, 1.5us or 20ms.
+// Fits the prompt decay constant to a run's Feynman curve. Times have units: 250ns, 1.5us, 20ms.
 data Options {
   run: cli.File,           // 64-bit little-endian timestamps, in nanoseconds
   gate: Positive,          // the base gate width
   dead_time: NotNegative,  // how long the detector is dead after each count, or 0
-}
+  fit_from: Positive,      // the narrowest gate width to fit
+  fit_to: Positive,        // the widest gate width to fit
+} where fit_from.ns <= fit_to.ns, "--fit-from is above --fit-to"
 
 Options is cli.Cli {
-  run as "RUN", gate as "--gate TIME", dead_time as "--dead-time TIME"
+  run as "RUN",
+  gate as "--gate TIME",
+  dead_time as "--dead-time TIME",
+  fit_from as "--fit-from TIME",
+  fit_to as "--fit-to TIME"
 }
 
 type Positive = NanoDuration where it.ns > 0, "must be at least 1ns"
 type NotNegative = NanoDuration where it.ns >= 0, "can't be negative"
 
-fn main() -> u8 {
-  options = cli.read<Options>("feynman") catch e { return cli.report(e) }
-  buffer = EventBuffer.open(grants.readable(options.run.path())) catch e {
-    return io.report(2, "feynman: {options.run}: {system.unquoted_line(e.message)}")
-  }
-
+// Returns the exit code.
+fn analyze(buffer: EventBuffer, options: Options) -> u8 {
   counted = run.count(buffer, options.gate.ns) catch e {
     return io.report(2, "feynman: {options.run}: {e}")
   }
@@ -40,7 +43,23 @@ fn main() -> u8 {
     else return io.report(2, "feynman: --dead-time must be less than the mean time between events")
 
   points = curve.points(counted.ladder, dead_time)
-  text = "{report.summary(counted, dead_time)}\n{report.curve_table(points)}"
-  io.write_stdout(text) catch e { return io.report(3, "feynman: output was lost: {e}") }
+  range = Range { from: options.fit_from.ns, to: options.fit_to.ns }
+  summary = report.summary(counted, dead_time)
+  found = fit.fit(fit.select(points, range, dead_time.length), dead_time.length) catch e {
+    // The curve is what shows which range to try next.
+    io.write_stdout("{summary}\n{report.curve_table(points, none)}")
+    return io.report(1, "feynman: no decay constant: {e.message}")
+  }
+
+  io.write_stdout("{summary}\n{report.estimates(found)}\n{report.curve_table(points, found)}")
   0
+}
+
+fn main() -> u8 {
+  options = cli.read<Options>("feynman") catch e { return cli.report(e) }
+  buffer = EventBuffer.open(grants.readable(options.run.path())) catch e {
+    return io.report(2, "feynman: {options.run}: {system.unquoted_line(e.message)}")
+  }
+
+  analyze(buffer, options) catch e { io.report(3, "feynman: output was lost: {e}") }
 }

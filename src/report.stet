@@ -2,6 +2,7 @@
 import unicode { Align }
 import ./curve { Point }
 import ./dead_time { DeadTime }
+import ./fit { Estimate, Fit }
 import ./run { Run }
 
 pub fn summary(run: Run, dead_time: DeadTime) -> Text {
@@ -10,11 +11,32 @@ pub fn summary(run: Run, dead_time: DeadTime) -> Text {
     + "The detector was dead for {(100.0 * dead_time.lost).to_fixed(3)}% of the time\n"
 }
 
-pub fn curve_table(points: [Point]) -> Text {
+pub fn estimates(fit: Fit) -> Text {
+  alpha = fit.decay_constant
+  decay_time = Estimate { value: 1e6 / alpha.value, error: 1e6 * alpha.error / alpha.value.powi(2) }
+  narrowest = exact_decimal(fit.widths[0], 3)
+  widest = exact_decimal(fit.widths[fit.widths.size - 1], 3)
+  """
+    alpha      = {with_error(alpha)} per s
+    1 / alpha  = {with_error(decay_time)} us
+    Y_infinity = {with_error(fit.amplitude)}
+    Fitted to {fit.widths.size} widths, from {narrowest} to {widest} us
+
+    """
+}
+
+pub fn curve_table(points: [Point], fit: Fit?) -> Text {
   var rows: List<List<Text>> = [
-    ["width/us", "gates", "events", "Y_measured", "Y_corrected", "error"],
+    ["width/us", "gates", "events", "Y_measured", "Y_corrected", "error", "Y_fitted"],
   ]
+
   for point in points {
+    fitted = if fit is some(found) and found.widths.has(point.width) {
+      found.excess_at(point.width).to_fixed(6)
+    } else {
+      "-"
+    }
+
     rows.push([
       exact_decimal(point.width, 3),
       "{point.gate_count}",
@@ -22,10 +44,17 @@ pub fn curve_table(points: [Point]) -> Text {
       point.measured.to_fixed(6),
       point.corrected.to_fixed(6),
       point.spread?.error.to_fixed(6) else "-",
+      fitted,
     ])
   }
 
   unicode.format_table(rows, List.filled(rows[0].size, Align.right))
+}
+
+// Shows two significant digits of the error, and the value to the same place.
+fn with_error(estimate: Estimate) -> Text {
+  places = places_for(estimate.error, 2)
+  "{estimate.value.to_fixed(places)} +/- {estimate.error.to_fixed(places)}"
 }
 
 // Moves the decimal point to the left, as from nanoseconds to a larger unit.

@@ -10,3 +10,20 @@ test significant {
   1.234567, 3  => "1.23"
   0.0012345, 2 => "0.0012"
 }
+
+test "the decay constant is shown with its inverse, to the precision of their errors" {
+  fit = Fit {
+    decay_constant: Estimate { value: 512.345, error: 8.76 },
+    amplitude: Estimate { value: 3.98765, error: 0.0432 },
+    widths: [1500, 3000, 6000],
+    dead_time: 0,
+  }
+
+  expect estimates(fit) == """
+    alpha      = 512.3 +/- 8.8 per s
+    1 / alpha  = 1952 +/- 33 us
+    Y_infinity = 3.988 +/- 0.043
+    Fitted to 3 widths, from 1.5 to 6 us
+
+    """
+}

@@ -1,0 +1,37 @@
+#!/bin/sh
+# Runs the built program, $PROGRAM, on a simulated run whose decay constant is 500 per second.
+set -eu
+
+# Runs the program on a file, saves what it prints in out and err, and checks its exit code.
+expect_exit() {
+  code=0
+  "$PROGRAM" "$2" --gate 4us --dead-time 2us --fit-from 16us --fit-to "${3:-50ms}" > out 2> err || code=$?
+  test "$code" = "$1" || { echo "$2: expected exit code $1, but got $code: $(cat err)"; exit 1; }
+}
+
+expect_text() {
+  grep -qF -- "$2" "$1" || { echo "expected '$2' in $1, but got: $(cat "$1")"; exit 1; }
+}
+
+python3 "$(dirname "$0")/../tools/simulate.py" 300 > demo.run
+expect_exit 0 demo.run
+expect_text out 'Fitted to 12 widths, from 16 to 32768 us'
+awk '$1 == "alpha" { ok = $5 < 10 && ($3 - 500) ^ 2 < (3 * $5) ^ 2 } END { exit !ok }' out
+
+# Each fitted point is near the corrected curve.
+awk 'NF == 7 && $7 + 0 > 0 && ($5 - $7) ^ 2 < (3 * $6) ^ 2 { near++ } END { exit near != 12 }' out
+
+expect_exit 1 demo.run 32us
+expect_text err 'no decay constant'
+expect_text out 'Y_corrected'
+
+cat demo.run demo.run > twice.run
+expect_exit 2 twice.run
+expect_text err "event $(($(wc -c < demo.run) / 8 + 1)) is earlier than the one before it"
+
+expect_exit 2 missing.run
+expect_text err 'No such file'
+
+mkfifo pipe
+expect_exit 2 pipe
+expect_text err "isn't a regular file"
