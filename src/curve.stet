@@ -37,7 +37,11 @@ fn spread(tally: Tally, dead_time: DeadTime) -> Spread? {
   if segments.any(segment => segment.gates == 0 or segment.events == tally.events) { return none }
   replicates =
     segments.map(segment => dead_time.corrected(excess(tally.sums().without(segment)), tally.width))
-  Spread { replicates, error: jackknife.standard_error(replicates) }
+
+  // If no gate happened to catch two events, the segments agree almost exactly, though the next run
+  // may not. So the error is at least that of Poisson events, which chains only add to.
+  poisson_error = (2.0 / F64(tally.gate_count - 1)).sqrt()
+  Spread { replicates, error: max(jackknife.standard_error(replicates), poisson_error) }
 }
 
 // The variance is the unbiased one, so that events with no chains have no excess on average.

@@ -34,8 +34,8 @@ pub fn select(points: [Point], range: Range, dead_time: Time) -> List<Sample> {
 
   points.filter_map(point => {
     spread = try point.spread
-    is_usable = point.width / 2 >= dead_time and spread.error > 0.0
-    if not (is_usable and range.from <= point.width <= range.to) { return none }
+    if point.width < range.from or point.width > range.to { return none }
+    if point.width / 2 < dead_time { return none }
     Sample { width: point.width, excess: point.corrected, spread }
   })
 }

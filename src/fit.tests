@@ -76,3 +76,8 @@ test "the uncertainty matches the scatter about the true decay constant" {
   expect (found.sum() / 100.0).abs() < 0.4
   expect 0.8 < (found.sum(pull => pull * pull) / 100.0).sqrt() < 1.25
 }
+
+test "gates too narrow to have caught a pair don't dominate the fit" {
+  [pull] = pulls(multiplying, 10.0, 0, Range { from: 1, to: 40_000_000 }, 1) else panic("one run")
+  expect pull.abs() < 3.0
+}
