@@ -88,23 +88,6 @@ fn add(edit gates: List<Gate>, part: Gate) {
 pub proof fn doubling_recounts(gates: [Gate], times: [Time], width: Width, size: Int) {
   require are_gates_of(gates, times, width, size), 0 <= size <= Int.max_value()
   claim are_gates_of(doubled(gates), times, 2 * width, size / 2)
-
-  prove every end in 0..=size / 2 {
-    count_before(doubled(gates), end) == events_before(times, end * (2 * width))
-  } by {
-    prove count_before(gates, 2 * end) == events_before(times, (2 * end) * width)
-  }
-
-  prove every index in 0..size / 2 {
-    count_at(doubled(gates), index) == events_in(times, 2 * width, index)
-  } by {
-    adjacent_pair(times, width, index)
-  }
-}
-
-proof fn adjacent_pair(times: [Time], width: Width, index: Int) {
-  claim events_in(times, 2 * width, index)
-    == events_in(times, width, 2 * index) + events_in(times, width, 2 * index + 1)
 }
 
 // A gate that's listed has an event in it, so it reaches into any range that holds all the events.
@@ -120,6 +103,4 @@ pub proof fn gate_overlaps(
   claim if count_at(gates, gate.index) == events_in(times, width, gate.index) {
     from < (gate.index + 1) * width and gate.index * width <= to
   }
-
-  prove count_at(gates, gate.index) >= 1
 }

@@ -55,13 +55,14 @@ pub fn Ladder.add(edit self, batch: [Time]) {
   if @tallies.size > 0 {
     var counts = gates.count(batch, @tallies[0].width)
     for level in 0..@tallies.size {
-      invariant @tallies.size == before.size
       invariant every i, tally in @tallies {
         tally.width == before[i].width and tally.gate_count == before[i].gate_count
       }
 
-      invariant every i in level..before.size { identical(@tallies[i], before[i]) }
+      // The narrower widths have the batch, the rest are as they were, and `counts` is for the
+      // next.
       invariant every i in 0..level { is_tally_of(@tallies[i], @times + batch, latest) }
+      invariant every i in level..before.size { identical(@tallies[i], before[i]) }
       invariant if level < before.size {
         are_gates_of(counts, batch, before[level].width, before[level].gate_count)
       }
@@ -90,7 +91,6 @@ fn add_to_tally(
   claim tally.width == old tally.width and tally.gate_count == old tally.gate_count
 
   spec last = batch.last() else latest
-  prove every time in batch { time <= last }
   prove every gate in counts {
     if gate.index < tally.gate_count {
       gate.index >= tally.open.index and gate.index * tally.width <= last
