@@ -11,5 +11,17 @@
 3. Counts at a doubled width equal the sums of adjacent pairs at the width before it.
 4. No gate is wider than the run's span.
 5. No timestamp is counted until it has been checked not to be earlier than the one before it.
-6. The run is never copied: the analysis holds a small window of it at a time, however long it is.
+6. The run is never copied whole: the analysis holds a small window of it at a time, however long it is.
 7. A decay constant is only reported if the data determine it, and its uncertainty is as large as its scatter from run to run.
+
+## Other rules
+- Times on the command line are rounded down to whole nanoseconds.
+- The widths double for as long as two whole gates fit in the span. A run with no such width is refused.
+- Events after a width's last whole gate aren't counted at that width. The run's last event is never counted, since it's at the end of the span.
+- Equal timestamps are separate events.
+- The count rate is the number of events less one, over the span. A dead time that isn't below the mean time between events is refused.
+- A width has no error if it has fewer than 64 gates, or if all its events are in one segment. An error is never less than that of Poisson events.
+- The fit uses the widths in the range, ends included, that have an error and are at least twice the dead time. It needs three.
+- For gates no wider than the dead time, the correction removes the excess -R T of a gate that holds one event at most.
+- There's no decay constant unless some fitted point, alpha and Y_infinity are each more than four standard errors above zero, and 1 / alpha is within a factor of 100 of the fitted widths.
+- A run's file mustn't change while it's being analyzed. If it's cut short or put out of order then, the program stops with a panic, and exits with 101.
