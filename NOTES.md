@@ -24,4 +24,4 @@
 - The fit uses the widths in the range, ends included, that have an error and are at least twice the dead time. It needs three.
 - For gates no wider than the dead time, the correction removes the excess -R T of a gate that holds one event at most.
 - There's no decay constant unless some fitted point, alpha and Y_infinity are each more than four standard errors above zero, and 1 / alpha is within a factor of 100 of the fitted widths.
-- A run's file mustn't change while it's being analyzed. If it's cut short or put out of order then, the program stops with a panic, and exits with 101.
+- A run's file mustn't change while it's being analyzed. If the part that's still to be read is cut off or put out of order, the program stops with a panic, and exits with 101.
