@@ -42,3 +42,36 @@ test "a fitting range can't be backward" {
   expect feynman("testdata/small.run --gate 1ns --dead-time 0 --fit-from 2us --fit-to 1us") == 2
   expect Log.lines.any(line => line.contains("--fit-from is above --fit-to"))
 }
+
+const expected = embed "../testdata/expected/"
+
+fn expected_output(name: Str) -> Text {
+  (_, bytes) = expected.first_where(file => file.0 == name) else panic("there's no such file")
+  bytes.utf8_lossy()
+}
+
+// Analyzes a run with no dead time, and fits from its base gate.
+fn fit_between(run: Str, from: Str, to: Str) -> u8 {
+  feynman("testdata/{run} --gate {from} --dead-time 0 --fit-from {from} --fit-to {to}")
+}
+
+test "a quiet run's narrow gates keep their rows, but aren't fitted" {
+  expect fit_between("sparse.run", "10ns", "100us") == 0
+  expect Stdout.out == expected_output("sparse-from-10ns.txt")
+}
+
+test "widths with too few pairs don't count toward the three that a fit needs" {
+  expect fit_between("sparse.run", "10ns", "6us") == 1
+  expect Stdout.out == expected_output("sparse-to-6us.txt")
+  expect Log.lines.any(line => line.contains("fewer than three usable gate widths"))
+}
+
+test "a width with exactly 50 pairs is fitted" {
+  expect fit_between("sparse.run", "1810ns", "100us") == 0
+  expect Stdout.out == expected_output("sparse-50-pairs.txt")
+}
+
+test "a width with 49 pairs isn't fitted" {
+  expect fit_between("sparse.run", "1710ns", "100us") == 0
+  expect Stdout.out == expected_output("sparse-49-pairs.txt")
+}

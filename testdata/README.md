@@ -8,3 +8,6 @@ Runs for the tests. `od -An -td8 FILE` prints one.
 | negative.run | -1, 5 |
 | torn.run | 1, and seven bytes of the next |
 | empty.run | None |
+| sparse.run | 404 events in 135 s, drawn with an alpha of 250,000 per second |
+
+expected/ has what the program should print for the cases in src/main.tests.
