@@ -1,6 +1,6 @@
 // The Feynman curve: the excess of the variance-to-mean ratio over 1, at each gate width.
 import ./dead_time { DeadTime }
-import ./gates { Width }
+import ./gates { Width, pairs_in }
 import ./jackknife
 import ./ladder { Ladder }
 import ./tally { Sums, Tally }
@@ -9,6 +9,7 @@ pub data Point {
   width: Width,
   gate_count: Int,
   events: Int,
+  pairs: i128,  // Of events that share a gate.
   measured: F64,
   corrected: F64,
   spread: Spread?,
@@ -18,12 +19,18 @@ pub data Point {
 pub data Spread { replicates: List<F64>, error: F64 }
 
 pub fn points(ladder: Ladder, dead_time: DeadTime) -> List<Point> {
+  claim result.size == ladder.tallies.size
+  claim every i, tally in ladder.tallies {
+    result[i].width == tally.width and result[i].pairs == tally.counted.sum(gate => pairs_in(gate))
+  }
+
   ladder.tallies.map(tally => {
     measured = excess(tally.sums())
     Point {
       width: tally.width,
       gate_count: tally.gate_count,
       events: tally.events,
+      pairs: tally.pairs(),
       measured,
       corrected: dead_time.corrected(measured, tally.width),
       spread: spread(tally, dead_time),

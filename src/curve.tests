@@ -29,3 +29,8 @@ test "there's no error without gates in every segment, and events in two" {
   expect curve_of([0, 40, 64], 1).map(point => point.spread is not none)[..2] == [true, false]
   expect curve_of([0, 0, 0, 6400], 1).all(point => point.spread is none)
 }
+
+test "pairs are counted in whole gates only" {
+  // The counts are 2, 3, 0, 1 and 2, and then 5 and 1.
+  expect curve_of([0, 9, 10, 10, 10, 39, 40, 49, 50, 55], 10).map(point => point.pairs) == [5, 10]
+}

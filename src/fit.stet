@@ -32,6 +32,19 @@ pub fn select(points: [Point], range: Range, dead_time: Time) -> List<Sample> {
     range.from <= sample.width <= range.to and sample.width >= 2 * dead_time
   }
 
+  // A width is fitted only if 50 pairs share its gates, and none is left out without a reason.
+  claim every sample in result {
+    any point in points { point.width == sample.width and point.pairs >= 50 }
+  }
+
+  claim every point in points {
+    if range.from <= point.width <= range.to and point.width >= 2 * dead_time {
+      point.spread is none
+        or point.pairs < 50
+        or any sample in result { sample.width == point.width }
+    }
+  }
+
   points.filter_map(point => {
     spread = try point.spread
     if point.width < range.from or point.width > range.to { return none }

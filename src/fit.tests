@@ -77,6 +77,24 @@ test "the uncertainty matches the scatter about the true decay constant" {
   expect 0.8 < (found.sum(pull => pull * pull) / 100.0).sqrt() < 1.25
 }
 
+// Returns an assembly with a Y_infinity of 0.5.
+fn quiet(rate: F64, alpha: F64) -> Assembly {
+  Assembly { source: 2.0 * rate, detection: alpha / 2.0, capture: alpha, fission: alpha / 2.0 }
+}
+
+test "at low rates too, the uncertainty matches the scatter, however narrow the first gate" {
+  set_time_limit(120s)
+  (assembly, duration, to) = each(
+    (quiet(3.0, 250_000.0), 400.0, 100_000),
+    (quiet(20.0, 25_000.0), 300.0, 1_000_000),
+    (quiet(10.0, 500.0), 600.0, 50_000_000),
+  )
+
+  found = pulls(assembly, duration, 0, Range { from: each(1, 100, 1000), to }, 100)
+  expect (found.sum() / 100.0).abs() < 0.4
+  expect 0.8 < (found.sum(pull => pull * pull) / 100.0).sqrt() < 1.25
+}
+
 test "gates too narrow to have caught a pair don't dominate the fit" {
   [pull] = pulls(multiplying, 10.0, 0, Range { from: 1, to: 40_000_000 }, 1) else panic("one run")
   expect pull.abs() < 3.0

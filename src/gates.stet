@@ -26,6 +26,8 @@ pub spec fn count_at(gates: [Gate], index: Int) -> Int {
   gates.sum(gate => if gate.index == index { gate.count } else { 0 })
 }
 
+pub spec fn pairs_in(gate: Gate) -> Int { gate.count * (gate.count - 1) / 2 }
+
 pub spec fn events_before(times: [Time], end: Int) -> Int { times.count(time => time < end) }
 
 // An event on a boundary belongs to the later gate, and to no other.

@@ -1,5 +1,5 @@
 // Keeps the sums that the variance at one gate width needs, without keeping the gates.
-import ./gates { Gate, Width, count_at, count_before, is_ascending }
+import ./gates { Gate, Width, count_at, count_before, is_ascending, pairs_in }
 import ./jackknife { segment_count, segment_start }
 
 // Some gates' number, their total count, and the total of their squared counts.
@@ -75,6 +75,13 @@ pub fn Tally.sums(self) -> Sums {
   claim result.gates == @gate_count and result.events == @events and result.squares == @squares
 
   Sums { gates: @gate_count, events: @events, squares: @squares }
+}
+
+// The number of pairs of events that share a gate.
+pub fn Tally.pairs(self) -> i128 {
+  claim result == @counted.sum(gate => pairs_in(gate))
+
+  (@squares - @events) / 2
 }
 
 pub fn Tally.segments(self) -> List<Sums> {
