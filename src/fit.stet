@@ -25,6 +25,10 @@ pub fn Fit.excess_at(self, width: Width) -> F64 {
   @amplitude.value * shape(@decay_constant.value, width, @dead_time)
 }
 
+// With fewer pairs than this, a point that's low by chance gets a small error too, and so enough
+// weight to drag the curve down.
+const min_pairs = 50
+
 // Returns the points that a fit can use. The dead time's correction doesn't hold for gates much
 // narrower than twice its length, and a point needs an error to have a weight.
 pub fn select(points: [Point], range: Range, dead_time: Time) -> List<Sample> {
@@ -48,7 +52,7 @@ pub fn select(points: [Point], range: Range, dead_time: Time) -> List<Sample> {
   points.filter_map(point => {
     spread = try point.spread
     if point.width < range.from or point.width > range.to { return none }
-    if point.width / 2 < dead_time { return none }
+    if point.width / 2 < dead_time or point.pairs < min_pairs { return none }
     Sample { width: point.width, excess: point.corrected, spread }
   })
 }

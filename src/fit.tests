@@ -37,7 +37,8 @@ test "a curve that says nothing about alpha isn't fitted" {
 }
 
 test "the range includes its ends, but not widths that can't be used" {
-  arrivals = multiplying.arrivals(1.0, 1)
+  // This is busy enough that every width has 50 pairs.
+  arrivals = Assembly { ..multiplying, source: 20_000.0 }.arrivals(1.0, 1)
   inner = samples_of(arrivals, 0, Range { from: 1000, to: 8000 })
   expect inner.map(sample => sample.width) == [1000, 2000, 4000, 8000]
 
