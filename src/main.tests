@@ -75,3 +75,17 @@ test "a width with 49 pairs isn't fitted" {
   expect fit_between("sparse.run", "1710ns", "100us") == 0
   expect Stdout.out == expected_output("sparse-49-pairs.txt")
 }
+
+test "a run with two decay times has no decay constant" {
+  expect fit_between("two.run", "1000ns", "8192us") == 1
+  expect Stdout.out == expected_output("two-to-8192us.txt")
+  expect Log.lines == [
+    "feynman: no decay constant: the fitted curve misses the point at 8192 us by 8.1 errors, "
+      + "so check the dead time and the fitting range",
+  ]
+}
+
+test "a miss of under five errors is allowed, and widths outside the range don't count" {
+  expect fit_between("two.run", "1000ns", "2048us") == 0
+  expect Stdout.out == expected_output("two-to-2048us.txt")
+}

@@ -3,9 +3,10 @@
 set -eu
 
 # Runs the program on a file, saves what it prints in out and err, and checks its exit code.
+# Usage: expect_exit CODE FILE [FIT_TO [DEAD_TIME]]
 expect_exit() {
   code=0
-  "$PROGRAM" "$2" --gate 4us --dead-time 2us --fit-from 16us --fit-to "${3:-50ms}" > out 2> err || code=$?
+  "$PROGRAM" "$2" --gate 4us --dead-time "${4:-2us}" --fit-from 16us --fit-to "${3:-50ms}" > out 2> err || code=$?
   test "$code" = "$1" || { echo "$2: expected exit code $1, but got $code: $(cat err)"; exit 1; }
 }
 
@@ -24,6 +25,12 @@ awk 'NF == 7 && $7 + 0 > 0 && ($5 - $7) ^ 2 < (3 * $6) ^ 2 { near++ } END { exit
 expect_exit 1 demo.run 32us
 expect_text err 'no decay constant'
 expect_text out 'Y_corrected'
+
+# A wrong dead time puts the narrow gates above the fitted curve, or below it.
+expect_exit 1 demo.run 50ms 3us
+expect_text err 'the fitted curve misses the point at 16 us by 22.4 errors'
+expect_exit 1 demo.run 50ms 0
+expect_text err 'the fitted curve misses the point at 16 us by 50.4 errors'
 
 cat demo.run demo.run > twice.run
 expect_exit 2 twice.run

@@ -9,5 +9,6 @@ Runs for the tests. `od -An -td8 FILE` prints one.
 | torn.run | 1, and seven bytes of the next |
 | empty.run | None |
 | sparse.run | 404 events in 135 s, drawn with an alpha of 250,000 per second |
+| two.run | 600 events in 135 s, with two decay times |
 
 expected/ has what the program should print for the cases in src/main.tests.
