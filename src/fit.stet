@@ -79,6 +79,13 @@ const significance = 4.0
 pub fn fit(samples: [Sample], dead_time: Time) -> Fit {
   require every sample in samples { sample.width > dead_time }
 
+  // The curve that's reported is within five errors of every point that it was fitted to.
+  claim if succeeds {
+    result.widths == samples.map(sample => sample.width) and every sample in samples {
+      (sample.excess - result.excess_at(sample.width)).abs() / sample.spread.error <= 5.0
+    }
+  }
+
   if samples.size < 3 { fail NoFit.too_few_widths }
   if not samples.any(sample => sample.excess > significance * sample.spread.error) {
     fail NoFit.no_excess

@@ -36,6 +36,31 @@ test "a curve that says nothing about alpha isn't fitted" {
   expect fit(exact_curve(width => feynman(500.0, width))[..2], 0) fails :too_few_widths
 }
 
+// Returns an exact curve with each point moved by a number of its errors.
+fn moved_curve(offset: fn(Size) -> F64) -> List<Sample> {
+  var samples = exact_curve(width => feynman(500.0, width))
+  for level in 0..samples.size {
+    samples[level].excess += offset(level) * samples[level].spread.error
+  }
+
+  samples
+}
+
+test "whatever the curve's shape, a fit is within five errors of every point" (offsets: [i8; 10]) {
+  scale = each(0.05, 1.0, 100.0)
+  samples = moved_curve(level => scale * F64(offsets[level]))
+  found = fit(samples, 0) catch _ {
+    // The best fit is no worse than the true curve, so this little noise can't excuse a refusal.
+    expect offsets.sum(offset => (scale * F64(offset)).powi(2)) > 24.0
+    return
+  }
+
+  for sample in samples {
+    fitted = found.amplitude.value * feynman(found.decay_constant.value, sample.width)
+    expect (sample.excess - fitted).abs() <= 5.0 * sample.spread.error
+  }
+}
+
 test "the range includes its ends, but not widths that can't be used" {
   // This is busy enough that every width has 50 pairs.
   arrivals = Assembly { ..multiplying, source: 20_000.0 }.arrivals(1.0, 1)

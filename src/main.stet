@@ -35,6 +35,11 @@ type NotNegative = NanoDuration where it.ns >= 0, "can't be negative"
 
 // Returns the exit code.
 fn analyze(buffer: EventBuffer, options: Options) -> u8 {
+  // The only decay constant that's reported is one that passed the fit's checks.
+  claim before report.estimates(shown) {
+    any fit.fit(_, _) returned checked { identical(shown, checked) }
+  }
+
   counted = run.count(buffer, options.gate.ns) catch e {
     return io.report(2, "feynman: {options.run}: {e}")
   }
