@@ -13,6 +13,7 @@
 5. No timestamp is counted until it has been checked not to be earlier than the one before it.
 6. The run is never copied whole: the analysis holds a small window of it at a time, however long it is.
 7. A decay constant is only reported if the data determine it, and its uncertainty is as large as its scatter from run to run. That holds at low count rates too, however narrow the gates that the range starts with.
+8. No decay constant is reported from a curve that misses a fitted point by more than five errors.
 
 ## Other rules
 - Times on the command line are rounded down to whole nanoseconds.
@@ -24,4 +25,5 @@
 - The fit uses the widths in the range, ends included, that have an error, are at least twice the dead time, and have enough pairs. It needs three.
 - For gates no wider than the dead time, the correction removes the excess -R T of a gate that holds one event at most.
 - There's no decay constant unless some fitted point, alpha and Y_infinity are each more than four standard errors above zero, and 1 / alpha is within a factor of 100 of the fitted widths.
+- A miss is measured before any rounding, so one of 5.04 errors is refused, and shown as 5.0. Of equal misses, the narrowest is named. If there's another reason for no decay constant too, that one is given.
 - A run's file mustn't change while it's being analyzed. If the part that's still to be read is cut off or put out of order, the program stops with a panic, and exits with 101.

@@ -15,11 +15,10 @@ pub data Fit {
   dead_time: Time,
 }
 
-pub table NoFit  | message: LogLine {
-  too_few_widths | "the fitting range has fewer than three usable gate widths"
-  no_excess      | "the fitting range has no significant excess variance"
-  undetermined   | "the curve is too straight or too noisy in the fitting range"
-}
+// How far a point is from the fitted curve, above or below, in its own errors.
+pub data Miss { width: Width, errors: F64 }
+
+pub type NoFit = too_few_widths | no_excess | undetermined | missed(Miss)
 
 pub fn Fit.excess_at(self, width: Width) -> F64 {
   @amplitude.value * shape(@decay_constant.value, width, @dead_time)
@@ -107,12 +106,31 @@ pub fn fit(samples: [Sample], dead_time: Time) -> Fit {
     fail NoFit.undetermined
   }
 
-  Fit {
+  found = Fit {
     decay_constant: Estimate { value: alpha, error: alpha_error },
     amplitude: Estimate { value: best.amplitude, error: amplitude_error },
     widths: samples.map(sample => sample.width),
     dead_time,
   }
+
+  // This comes last, since the other reasons take precedence.
+  if found.worst_miss(samples) is some(miss) { fail NoFit.missed(miss) }
+  found
+}
+
+// A curve that's more errors than this from a point is the wrong shape for the run. Alpha's own
+// error doesn't show that, since every segment of the run is fitted just as badly.
+const max_miss = 5.0
+
+// Returns none if the curve is near enough to every sample. A tie goes to the earlier one.
+fn Fit.worst_miss(self, samples: [Sample]) -> Miss? {
+  misses = samples.map(sample => Miss {
+    width: sample.width,
+    errors: (sample.excess - @excess_at(sample.width)).abs() / sample.spread.error,
+  })
+
+  if misses.all(miss => miss.errors <= max_miss) { return none }
+  misses.max_by(miss => miss.errors)
 }
 
 fn Sample.weight(self) -> F64 { 1.0 / @spread.error.powi(2) }

@@ -61,6 +61,54 @@ test "whatever the curve's shape, a fit is within five errors of every point" (o
   }
 }
 
+test "one stray point is named, on either side of the curve" {
+  stray = each(0..8)
+  offset = each(-40.0, 40.0)
+  samples = moved_curve(level => if level == stray { offset } else { 0.0 })
+  expect fit(samples, 0) fails :missed(Miss { width, .. }) and width == samples[stray].width
+}
+
+// Returns the worst miss of a curve that's zero everywhere, so that nothing is rounded.
+fn worst_of(offsets: [F64]) -> Miss? {
+  samples = List.filled_by(offsets.size, level => Sample {
+    width: 1000 << level,
+    excess: offsets[level] / 4.0,
+    spread: Spread { replicates: [], error: 0.25 },
+  })
+
+  zero = Fit {
+    decay_constant: Estimate { value: 500.0, error: 1.0 },
+    amplitude: Estimate { value: 0.0, error: 1.0 },
+    widths: samples.map(sample => sample.width),
+    dead_time: 0,
+  }
+
+  zero.worst_miss(samples)
+}
+
+test "exactly five errors is near enough, and any more isn't" {
+  expect worst_of([5.0, -5.0, 0.0]) is none
+  expect worst_of([5.0, -5.001, 0.0]) == Miss { width: 2000, errors: 5.001 }
+}
+
+test "the worst miss is the one that's named, or the narrowest of a tie" {
+  expect worst_of([6.0, 0.0, 7.0]) == Miss { width: 4000, errors: 7.0 }
+  expect worst_of([6.0, -7.0, 7.0, 7.0]) == Miss { width: 2000, errors: 7.0 }
+}
+
+test "any other reason for no decay constant comes before a miss" {
+  expect fit(
+    moved_curve(level => if level == 0 { 40.0 } else { 0.0 })[..2],
+    0,
+  ) fails :too_few_widths
+  expect fit(exact_curve(width => if width == 64_000 { -1.0 } else { 0.0 }), 0) fails :no_excess
+
+  // The segments disagree so much about the widest point that alpha isn't four errors above zero.
+  var samples = moved_curve(level => if level == 0 { 40.0 } else { 0.0 })
+  samples[9].spread.replicates[0] += 10.0
+  expect fit(samples, 0) fails :undetermined
+}
+
 test "the range includes its ends, but not widths that can't be used" {
   // This is busy enough that every width has 50 pairs.
   arrivals = Assembly { ..multiplying, source: 20_000.0 }.arrivals(1.0, 1)

@@ -53,7 +53,7 @@ fn analyze(buffer: EventBuffer, options: Options) -> u8 {
   found = fit.fit(fit.select(points, range, dead_time.length), dead_time.length) catch e {
     // The curve is what shows which range to try next.
     io.write_stdout("{summary}\n{report.curve_table(points, none)}")
-    return io.report(1, "feynman: no decay constant: {e.message}")
+    return io.report(1, "feynman: no decay constant: {system.unquoted_line(report.reason(e))}")
   }
 
   io.write_stdout("{summary}\n{report.estimates(found)}\n{report.curve_table(points, found)}")

@@ -2,7 +2,7 @@
 import unicode { Align }
 import ./curve { Point }
 import ./dead_time { DeadTime }
-import ./fit { Estimate, Fit }
+import ./fit { Estimate, Fit, NoFit }
 import ./run { Run }
 
 pub fn summary(run: Run, dead_time: DeadTime) -> Text {
@@ -23,6 +23,16 @@ pub fn estimates(fit: Fit) -> Text {
     Fitted to {fit.widths.size} widths, from {narrowest} to {widest} us
 
     """
+}
+
+pub fn reason(no_fit: NoFit) -> Text {
+  match no_fit {
+    :too_few_widths => "the fitting range has fewer than three usable gate widths"
+    :no_excess => "the fitting range has no significant excess variance"
+    :undetermined => "the curve is too straight or too noisy in the fitting range"
+    :missed(miss) => "the fitted curve misses the point at {exact_decimal(miss.width, 3)} us "
+      + "by {miss.errors.to_fixed(1)} errors, so check the dead time and the fitting range"
+  }
 }
 
 pub fn curve_table(points: [Point], fit: Fit?) -> Text {
