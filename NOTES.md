@@ -1,9 +1,7 @@
 # Notes
 
 ## Open questions
-- **What does a run's file look like?** The spec gives no format. It's taken to be bare 64-bit little-endian timestamps in nanoseconds, from one detector channel. Only the C layer knows that.
-- **Where does a run start and end?** Such a file doesn't say when acquisition did, so the span is from the first event to the last.
-- **Which kind of dead time?** It's taken to be non-paralyzable: a lost count doesn't extend it.
+- **Should a run that's made of a few long chains be refused?** It breaks rule 7, wherever the range starts, since one chain of 11 events can give a width its 50 pairs. Of simulated runs with 200 events and a Y_infinity of 4, a quarter gave a decay constant, and those were about 1.6 errors from the truth (root mean square), mostly above it. With 500 events and a Y_infinity of 20, it was 2.3. With 6,000 events, it was 1.0 to 1.1 and 1.2 to 1.3. Such runs are still fitted, since the owner asked for every other answer to stay as it is.
 
 ## Rules that must always hold
 1. The gate counts at each width add up to exactly the events inside the span that the gates cover.
@@ -22,7 +20,7 @@
 - Equal timestamps are separate events.
 - The count rate is the number of events less one, over the span. A dead time that isn't below the mean time between events is refused.
 - A width has no error if it has fewer than 64 gates, or if all its events are in one segment. An error is never less than that of Poisson events.
-- The fit uses the widths in the range, ends included, that have an error, are at least twice the dead time, and have enough pairs. It needs three.
+- The fit uses the widths in the range, ends included, that have an error, are at least twice the dead time, and have at least 50 pairs. It needs three.
 - For gates no wider than the dead time, the correction removes the excess -R T of a gate that holds one event at most.
 - There's no decay constant unless some fitted point, alpha and Y_infinity are each more than four standard errors above zero, and 1 / alpha is within a factor of 100 of the fitted widths.
 - A miss is measured before any rounding, so one of 5.04 errors is refused, and shown as 5.0. Of equal misses, the narrowest is named. If there's another reason for no decay constant too, that one is given.
