@@ -33,6 +33,9 @@ Options is cli.Cli {
 type Positive = NanoDuration where it.ns > 0, "must be at least 1ns"
 type NotNegative = NanoDuration where it.ns >= 0, "can't be negative"
 
+// Only a small window of the run crosses over from C at a time, however long the run is.
+claim before EventBuffer.window(_, _, size, _) { size <= 8192 }
+
 // Returns the exit code.
 fn analyze(buffer: EventBuffer, options: Options) -> u8 {
   // The only decay constant that's reported is one that passed the fit's checks.

@@ -36,6 +36,13 @@ cat demo.run demo.run > twice.run
 expect_exit 2 twice.run
 expect_text err "event $(($(wc -c < demo.run) / 8 + 1)) is earlier than the one before it"
 
+# The C layer maps a run and doesn't copy it, so it can open a terabyte at once.
+# This one is a 1 and then a hole, so it takes no room on disk and is refused at its second event.
+python3 -c 'with open("huge.run", "wb") as file: file.write(b"\1"); file.truncate(1 << 40)'
+expect_exit 2 huge.run
+expect_text err 'event 2 is earlier than the one before it'
+rm huge.run
+
 expect_exit 2 missing.run
 expect_text err 'No such file'
 
