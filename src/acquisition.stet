@@ -21,3 +21,14 @@ pub port Acquisition {
     guarded claim result.size == size
     guarded claim result.is_sorted(), result.is_empty() or result[0] >= earliest
 }
+
+// Whether every answer so far is what a buffer of these timestamps would give. Nothing can be
+// proved of C, so this is the condition of the claims about a run, and the tests check it.
+pub spec fn serves(buffer: EventBuffer, timestamps: [Timestamp]) -> Bool {
+  (every EventBuffer.size(asked) returned size { asked != buffer or size == timestamps.size })
+    and every EventBuffer.window(asked, start, size, _) returned window {
+      if asked == buffer and start + size <= timestamps.size {
+        window == timestamps[start..start + size]
+      }
+    }
+}

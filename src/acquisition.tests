@@ -9,6 +9,19 @@ test "the buffer serves any window of a run" {
   expect buffer.window(9, 1, 0) == [1055] and buffer.window(10, 0, 0).is_empty()
 }
 
+const two_run: [u8] = embed "../testdata/two.run"
+
+test "the buffer has the file's own timestamps, as the claims about a run suppose" {
+  timestamps = two_run.chunks(8).map(bytes => Timestamp(bytes.le64(0) else panic("it's whole")))
+  buffer = EventBuffer.open(grants.readable("testdata/two.run"))
+  expect buffer.size() == 600
+  for size in [0, 1, 7, 599, 600] {
+    for start in 0..=600 - size {
+      expect buffer.window(start, size, 0) == timestamps[start..start + size]
+    }
+  }
+}
+
 test "a file that isn't a run is refused" {
   expect EventBuffer.open(grants.readable("testdata/torn.run")) fails glue.LibraryError {
     message: "it isn't a whole number of 8-byte timestamps",

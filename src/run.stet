@@ -1,5 +1,5 @@
 // Takes a run's events from the buffer to the ladder, a window at a time.
-import ./acquisition { EventBuffer, Timestamp }
+import ./acquisition { EventBuffer, Timestamp, serves }
 import ./gates { Time, Width }
 import ./ladder { Ladder }
 
@@ -20,13 +20,43 @@ pub Unusable is Shown {
   }
 }
 
+spec fn span_of(timestamps: [Timestamp]) -> Int {
+  (timestamps.last() else 0) - (timestamps.first() else 0)
+}
+
+// Whether the run has exactly these events, each timed from the first.
+spec fn is_run_of(run: Run, timestamps: [Timestamp]) -> Bool {
+  run.ladder.span == span_of(timestamps)
+    and run.ladder.times.size == timestamps.size
+    and every i, time in run.ladder.times { time == timestamps[i] - timestamps[0] }
+}
+
 type WindowSize = Size where it >= 1
 
 // The default window is small enough that its gates stay in the processor's cache.
 pub fn count(buffer: EventBuffer, base: Width, window_size: WindowSize = 8192) -> Run {
   claim if succeeds { result.ladder.times.size == result.events }
+
+  // So the ladder's claims about its gates are about the buffer's own events and span.
+  claim every timestamps: List<Timestamp> {
+    if succeeds and serves(buffer, timestamps) { is_run_of(result, timestamps) }
+  }
+
+  // The widths start at the base, and go on for as long as two gates fit.
   claim if succeeds {
     result.ladder.tallies.size > 0 and result.ladder.tallies[0].width == base
+  }
+
+  claim if succeeds and result.ladder.tallies.last() is some(widest) {
+    2 * widest.width <= result.ladder.span < 4 * widest.width
+  }
+
+  // A run is only refused for the reason that's given.
+  claim if fails :out_of_order(position) { EventBuffer.find_disorder(buffer) returned position }
+  claim every timestamps: List<Timestamp> {
+    if fails :too_short and serves(buffer, timestamps) {
+      timestamps.is_empty() or span_of(timestamps) < 2 * base
+    }
   }
 
   if buffer.find_disorder() is some(position) { fail Unusable.out_of_order(position) }
