@@ -1,4 +1,6 @@
 import grants
+import sim
+import tasks
 
 test "gates start at the first event, whatever the window's size" {
   buffer = EventBuffer.open(grants.readable("testdata/small.run"))
@@ -15,6 +17,15 @@ test "timestamps may reach the end of their range" {
 test "a run that's out of order is refused with the place" {
   buffer = EventBuffer.open(grants.readable("testdata/out-of-order.run"))
   expect count(buffer, 1) fails Unusable.out_of_order(3)
+}
+
+test "disorder that C overlooks still stops the count, inside a window or between two" {
+  sim.allow_panics(1)
+  window_size = each(1..=5)
+  EventBuffer.find_disorder.answer_next(none)
+  expect tasks.isolated(() => {
+    count(EventBuffer.open(grants.readable("testdata/out-of-order.run")), 1, window_size).events
+  }) fails tasks.StopReport { reason: :panic, .. }
 }
 
 test "a run without two gates is refused" {

@@ -32,6 +32,10 @@ expect_text err 'the fitted curve misses the point at 16 us by 22.4 errors'
 expect_exit 1 demo.run 50ms 0
 expect_text err 'the fitted curve misses the point at 16 us by 50.4 errors'
 
+{ cat demo.run; head -c 8 demo.run; } > last.run
+expect_exit 2 last.run
+expect_text err "event $(($(wc -c < demo.run) / 8 + 1)) is earlier than the one before it"
+
 cat demo.run demo.run > twice.run
 expect_exit 2 twice.run
 expect_text err "event $(($(wc -c < demo.run) / 8 + 1)) is earlier than the one before it"
