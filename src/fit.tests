@@ -29,6 +29,40 @@ test "an exact curve gives back its parameters" {
   expect found.excess_at(50_000).is_near(1.5 * feynman(alpha, 50_000), 1e-7)
 }
 
+// Adds up the pairs of counts that a gate sees, by Simpson's rule and not by the model's formula.
+// The chance of a pair falls as exp(-alpha lag), a gate has `width - lag` of room for it, and no
+// lag is below the dead time.
+fn seen_pairs(alpha: F64, width: Width, dead_time: Time) -> F64 {
+  steps = 20_000
+  step = F64(width - dead_time) / F64(steps)
+  var total = 0.0
+  for at in 0..=steps {
+    lag = F64(dead_time) + F64(at) * step
+    weight = if at == 0 or at == steps { 1.0 } else if at % 2 == 1 { 4.0 } else { 2.0 }
+    total += weight * (-alpha * 1e-9 * lag).exp() * (F64(width) - lag)
+  }
+
+  alpha * 1e-9 / F64(width) * total * step / 3.0
+}
+
+test "with dead time, a curve of the pairs that are seen gives back its parameters" {
+  alpha = each(500.0, 30_000.0)
+  dead_time = each(100, 2000, 8000)
+  found = fit(exact_curve(width => 1.5 * seen_pairs(alpha, width, dead_time)), dead_time)
+  expect found.decay_constant.value.is_near(alpha, 1e-7 * alpha)
+  expect found.amplitude.value.is_near(1.5, 1e-7)
+  expect found.excess_at(50_000).is_near(1.5 * seen_pairs(alpha, 50_000, dead_time), 1e-7)
+}
+
+test "Y_infinity includes the pairs that a simulated detector was too dead to see" {
+  // A dead time of a fifth of the decay time hides 18% of the pairs. These chains are so short
+  // that it does little else, and the fit comes out some 3% low.
+  brief = Assembly { source: 400.0, detection: 25_000.0, capture: 1500.0, fission: 1500.0 }
+  range = Range { from: 16_000, to: 2_000_000 }
+  found = fit(samples_of(brief.arrivals(600.0, 1), 8000, range), 8000)
+  expect found.amplitude.value.is_near(brief.amplitude(), 0.08 * brief.amplitude())
+}
+
 test "a curve that says nothing about alpha isn't fitted" {
   expect fit(exact_curve(_ => 1.0), 0) fails :undetermined
   expect fit(exact_curve(width => F64(width) * 1e-6), 0) fails :undetermined
