@@ -78,6 +78,22 @@ const significance = 4.0
 pub fn fit(samples: [Sample], dead_time: Time) -> Fit {
   require every sample in samples { sample.width > dead_time }
 
+  // A decay constant is only reported if the data determine it.
+  claim if succeeds {
+    samples.size >= 3
+      and (any sample in samples { sample.excess > 4.0 * sample.spread.error })
+      and result.decay_constant.value > 4.0 * result.decay_constant.error
+      and result.amplitude.value > 4.0 * result.amplitude.error
+  }
+
+  // Three widths are enough to try, and so is one point that's four errors above zero.
+  claim if fails :too_few_widths { samples.size < 3 }
+  claim if fails :no_excess {
+    every sample in samples { not (sample.excess > 4.0 * sample.spread.error) }
+  }
+
+  claim if succeeds { result.dead_time == dead_time }
+
   // The curve that's reported is within five errors of every point that it was fitted to.
   claim if succeeds {
     result.widths == samples.map(sample => sample.width) and every sample in samples {

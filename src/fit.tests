@@ -70,6 +70,53 @@ test "a curve that says nothing about alpha isn't fitted" {
   expect fit(exact_curve(width => feynman(500.0, width))[..2], 0) fails :too_few_widths
 }
 
+test "three widths are enough" {
+  found = fit(exact_curve(width => feynman(500.0, width))[7..], 0)
+  expect found.decay_constant.value.is_near(500.0, 1e-4)
+}
+
+test "the decay time has to be within a factor of 100 of the widths" {
+  (inside, outside) = each((16e-6 / 95.0, 16e-6 / 105.0), (8.192e-3 * 95.0, 8.192e-3 * 105.0))
+  found = fit(exact_curve(width => feynman(1.0 / inside, width)), 0)
+  expect (found.decay_constant.value * inside).is_near(1.0, 1e-5)
+  expect fit(exact_curve(width => feynman(1.0 / outside, width)), 0) fails :undetermined
+}
+
+test "some point has to be more than four errors above zero" {
+  one_error = 1e-4 / feynman(500.0, 8_192_000)  // At the widest point, which is the highest.
+  expect fit(exact_curve(width => 4.01 * one_error * feynman(500.0, width)), 0) succeeds
+  expect fit(exact_curve(width => 3.99 * one_error * feynman(500.0, width)), 0) fails :no_excess
+}
+
+// Returns a curve with an alpha of 500 and a Y_infinity of 2, whose errors are these shares of
+// them. Half of the replicates are above by some amount and half below, and a jackknife over 64
+// multiplies that amount by the square root of 63.
+fn uncertain_curve(alpha_share: F64, amplitude_share: F64) -> List<Sample> {
+  var samples = exact_curve(width => 2.0 * feynman(500.0, width))
+  for edit sample in samples {
+    sample.spread.replicates = List.filled_by(64, segment => {
+      side = (if segment % 2 == 0 { 1.0 } else { -1.0 }) / F64(63).sqrt()
+      alpha = 500.0 * (1.0 + side * alpha_share)
+      2.0 * (1.0 + side * amplitude_share) * feynman(alpha, sample.width)
+    })
+  }
+
+  samples
+}
+
+test "each error is the jackknife's, of that parameter alone" {
+  found = fit(uncertain_curve(0.01, 0.03), 0)
+  expect found.decay_constant.error.is_near(5.0, 1e-4)
+  expect found.amplitude.error.is_near(0.06, 1e-6)
+}
+
+test "alpha and Y_infinity each have to be more than four errors above zero" {
+  expect fit(uncertain_curve(1.0 / 4.05, 0.01), 0) succeeds
+  expect fit(uncertain_curve(1.0 / 3.95, 0.01), 0) fails :undetermined
+  expect fit(uncertain_curve(0.01, 1.0 / 4.05), 0) succeeds
+  expect fit(uncertain_curve(0.01, 1.0 / 3.95), 0) fails :undetermined
+}
+
 // Returns an exact curve with each point moved by a number of its errors.
 fn moved_curve(offset: fn(Size) -> F64) -> List<Sample> {
   var samples = exact_curve(width => feynman(500.0, width))
