@@ -211,25 +211,51 @@ test "noise isn't taken for a bend in a range far below the decay time" {
   expect fit(samples_of(arrivals, 0, Range { from: 4000, to: 300_000 }), 0) fails :undetermined
 }
 
-// Fits many runs, and returns how far each was from the truth, in its own standard errors.
-fn pulls(
+fn fit_runs(
   assembly: Assembly,
   duration: F64,
   dead_time: Time,
   range: Range,
   runs: Size,
-) -> List<F64> {
-  List.filled_by(runs, seed => {
-    found = fit(samples_of(assembly.arrivals(duration, seed), dead_time, range), dead_time)
-    (found.decay_constant.value - assembly.decay_constant()) / found.decay_constant.error
-  })
+) -> List<Fit> {
+  List.filled_by(
+    runs,
+    seed => fit(samples_of(assembly.arrivals(duration, seed), dead_time, range), dead_time),
+  )
+}
+
+// Returns how far each alpha was from the truth, in its own standard errors.
+fn pulls(fits: [Fit], assembly: Assembly) -> List<F64> {
+  fits.map(
+    found => (found.decay_constant.value - assembly.decay_constant()) / found.decay_constant.error
+  )
+}
+
+// Returns the estimates' standard deviation, over their typical error. That ignores any bias.
+fn scatter_in_errors(estimates: [Estimate]) -> F64 {
+  size = F64(estimates.size)
+  mean = estimates.sum(estimate => estimate.value) / size
+  variance = estimates.sum(estimate => (estimate.value - mean).powi(2)) / (size - 1.0)
+  (variance / (estimates.sum(estimate => estimate.error.powi(2)) / size)).sqrt()
 }
 
 test "the uncertainty matches the scatter about the true decay constant" {
   set_time_limit(120s)
-  found = pulls(multiplying, 10.0, each(0, 4000), Range { from: 16_000, to: 40_000_000 }, 100)
+  fits = fit_runs(multiplying, 10.0, each(0, 4000), Range { from: 16_000, to: 40_000_000 }, 100)
+  found = pulls(fits, multiplying)
   expect (found.sum() / 100.0).abs() < 0.4
   expect 0.8 < (found.sum(pull => pull * pull) / 100.0).sqrt() < 1.25
+
+  amplitudes = fits.map(one => one.amplitude)
+  expect (amplitudes.sum(one => one.value) / 100.0).is_near(multiplying.amplitude(), 0.12)
+  expect 0.8 < scatter_in_errors(amplitudes) < 1.25
+}
+
+test "the uncertainties match the scatter when the detector is dead for an eighth of the time" {
+  set_time_limit(120s)
+  fits = fit_runs(multiplying, 10.0, 40_000, Range { from: 160_000, to: 40_000_000 }, 100)
+  expect 0.8 < scatter_in_errors(fits.map(one => one.decay_constant)) < 1.25
+  expect 0.8 < scatter_in_errors(fits.map(one => one.amplitude)) < 1.25
 }
 
 // Returns an assembly with a Y_infinity of 0.5.
@@ -245,12 +271,14 @@ test "at low rates too, the uncertainty matches the scatter, however narrow the 
     (quiet(10.0, 500.0), 600.0, 50_000_000),
   )
 
-  found = pulls(assembly, duration, 0, Range { from: each(1, 100, 1000), to }, 100)
+  fits = fit_runs(assembly, duration, 0, Range { from: each(1, 100, 1000), to }, 100)
+  found = pulls(fits, assembly)
   expect (found.sum() / 100.0).abs() < 0.4
   expect 0.8 < (found.sum(pull => pull * pull) / 100.0).sqrt() < 1.25
+  expect 0.8 < scatter_in_errors(fits.map(one => one.amplitude)) < 1.25
 }
 
 test "gates too narrow to have caught a pair don't dominate the fit" {
-  [pull] = pulls(multiplying, 10.0, 0, Range { from: 1, to: 40_000_000 }, 1) else panic("one run")
-  expect pull.abs() < 3.0
+  fits = fit_runs(multiplying, 10.0, 0, Range { from: 1, to: 40_000_000 }, 1)
+  expect pulls(fits, multiplying)[0].abs() < 3.0
 }
