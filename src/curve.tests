@@ -25,6 +25,11 @@ test "Poisson events have the error that theory gives" {
   }
 }
 
+test "segments that agree exactly still leave the error of Poisson events" {
+  point = curve_of(List.filled_by(202, i => gates.Time(5 * i)), 5)[0]
+  expect (try point.spread).error.is_near(0.1, 1e-12)  // That's the root of 2 / (201 - 1).
+}
+
 test "there's no error without gates in every segment, and events in two" {
   expect curve_of([0, 40, 64], 1).map(point => point.spread is not none)[..2] == [true, false]
   expect curve_of([0, 0, 0, 6400], 1).all(point => point.spread is none)
@@ -33,4 +38,42 @@ test "there's no error without gates in every segment, and events in two" {
 test "pairs are counted in whole gates only" {
   // The counts are 2, 3, 0, 1 and 2, and then 5 and 1.
   expect curve_of([0, 9, 10, 10, 10, 39, 40, 49, 50, 55], 10).map(point => point.pairs) == [5, 10]
+}
+
+// Works out README.md's Y_corrected from a list of gate counts, for gates wider than the dead time.
+fn plain_corrected(counts: [Int], lost: F64, ratio: F64) -> F64 {
+  mean = F64(counts.sum()) / F64(counts.size)
+  variance = counts.sum(count => (F64(count) - mean).powi(2)) / F64(counts.size - 1)
+  spacing = lost * (2.0 - lost) - lost * ratio * (1.0 - 4.0 * lost / 3.0 + lost * lost / 2.0)
+  (variance / mean - 1.0 + spacing) / (1.0 - lost).powi(3)
+}
+
+test "each point, replicate and error is that of a plain model" (ticks: List<u8>, span: u8) {
+  // The fixed events keep any one segment from having them all.
+  end = 520 + Int(span)
+  times = (ticks.map(tick => 2 * Int(tick)) + List.filled_by(40, at => 6 * at) + [end]).sorted()
+  var ladder = Ladder(2, end)
+  ladder.add(times.map(time => gates.Time(time)))
+  found = points(ladder, try DeadTime.at_rate(1, 2e8))  // It's dead for a fifth of the time.
+  for point in found[..3] {
+    size = end / point.width
+    counts = List.filled_by(size, gate => times.count(time => time / point.width == gate))
+    ratio = 1.0 / F64(point.width)
+    expect point.gate_count == size and point.events == counts.sum()
+    expect point.corrected.is_near(plain_corrected(counts, 0.2, ratio), 1e-9)
+
+    jackknifed = try point.spread
+    replicates = List.filled_by(64, segment => {
+      rest = counts[..size * segment / 64] + counts[size * (segment + 1) / 64..]
+      plain_corrected(rest, 0.2, ratio)
+    })
+
+    for segment in 0..64 {
+      expect jackknifed.replicates[segment].is_near(replicates[segment], 1e-9)
+    }
+
+    mean = replicates.sum() / 64.0
+    jackknife_variance = 63.0 / 64.0 * replicates.sum(value => (value - mean).powi(2))
+    expect jackknifed.error.is_near(max(jackknife_variance, 2.0 / F64(size - 1)).sqrt(), 1e-9)
+  }
 }

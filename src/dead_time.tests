@@ -19,6 +19,30 @@ test "at a low rate, the correction is R d (2 - d / T)" {
   expect dead_time.corrected(0.0, 4000).is_near(1.75e-6, 1e-11)
 }
 
+// The exact excess of Poisson arrivals behind a dead time, by renewal theory. A gate's pairs are
+// the sum over k of those that are k counts apart, which takes k dead times and k random waits.
+fn renewal_excess(lost: F64, dead_times_wide: F64) -> F64 {
+  arrival_rate = lost / (1.0 - lost)
+  var pairs_per_count = 0.0
+  for apart in 1..100 {
+    arrivals = arrival_rate * max(dead_times_wide - F64(apart), 0.0)
+    var chance = (-arrivals).exp()
+    for count in 1..200 {
+      chance *= arrivals / F64(count)
+      pairs_per_count += chance * F64(max(count - apart, 0)) / (arrival_rate * dead_times_wide)
+    }
+  }
+
+  2.0 * pairs_per_count - lost * dead_times_wide
+}
+
+test "the correction removes the exact excess of events with no chains" {
+  lost = each(0.01, 0.2, 0.5)
+  width = each(1, 600, 1000, 16_000, 64_000)
+  dead_time = try DeadTime.at_rate(1000, lost * 1e6)
+  expect dead_time.corrected(renewal_excess(lost, F64(width) / 1000.0), width).abs() < 1e-8
+}
+
 test "events with no chains have no excess once corrected" {
   plain = Assembly { source: 250_000.0, detection: 1e6, capture: 0.0, fission: 0.0 }
   points = curve_of(plain.arrivals(1.0, 1), 1000, 250)  // A fifth of the counts are lost.

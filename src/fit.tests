@@ -142,6 +142,26 @@ test "whatever the curve's shape, a fit is within five errors of every point" (o
   }
 }
 
+test "no nearby curve fits better, when each miss is in its point's errors" (offsets: [i8; 10]) {
+  var samples = exact_curve(width => feynman(500.0, width))
+  for level in 0..10 {
+    samples[level].spread.error *= F64(1 + level * level)
+    samples[level].excess += F64(offsets[level]) / 100.0 * samples[level].spread.error
+  }
+
+  found = fit(samples, 0)
+  (alpha, amplitude) = (found.decay_constant.value, found.amplitude.value)
+  nearby =
+    chi_square_of(samples, alpha * each(0.9999, 1.0, 1.0001), amplitude * each(0.9999, 1.0, 1.0001))
+  expect chi_square_of(samples, alpha, amplitude) <= nearby
+}
+
+fn chi_square_of(samples: [Sample], alpha: F64, amplitude: F64) -> F64 {
+  samples.sum(sample => {
+    ((sample.excess - amplitude * feynman(alpha, sample.width)) / sample.spread.error).powi(2)
+  })
+}
+
 test "one stray point is named, on either side of the curve" {
   stray = each(0..8)
   offset = each(-40.0, 40.0)
