@@ -24,6 +24,10 @@ pub fn points(ladder: Ladder, dead_time: DeadTime) -> List<Point> {
     result[i].width == tally.width and result[i].pairs == tally.counted.sum(gate => pairs_in(gate))
   }
 
+  claim every i, tally in ladder.tallies {
+    result[i].gate_count == tally.gate_count and result[i].events == tally.events
+  }
+
   ladder.tallies.map(tally => {
     measured = excess(tally.sums())
     Point {

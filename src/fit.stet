@@ -40,6 +40,16 @@ pub fn select(points: [Point], range: Range, dead_time: Time) -> List<Sample> {
     any point in points { point.width == sample.width and point.pairs >= 50 }
   }
 
+  // What's fitted is the corrected excess, with its own error.
+  claim every sample in result {
+    any point in points {
+      point.width == sample.width
+        and identical(sample.excess, point.corrected)
+        and point.spread is some(spread)
+        and identical(sample.spread, spread)
+    }
+  }
+
   claim every point in points {
     if range.from <= point.width <= range.to and point.width >= 2 * dead_time {
       point.spread is none

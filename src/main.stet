@@ -43,6 +43,32 @@ fn analyze(buffer: EventBuffer, options: Options) -> u8 {
     any fit.fit(_, _) returned checked { identical(shown, checked) }
   }
 
+  // Each stage is given the user's options, and what the stage before it found.
+  claim before run.count(read_from, base, _) { read_from == buffer and base == options.gate.ns }
+  claim before curve.points(ladder, detector) {
+    detector.length == options.dead_time.ns
+      and any run.count(_, _, _) returned made { identical(ladder, made.ladder) }
+  }
+
+  claim before fit.select(offered, limits, length) {
+    limits.from == options.fit_from.ns
+      and limits.to == options.fit_to.ns
+      and length == options.dead_time.ns
+      and any curve.points(_, _) returned made { identical(offered, made) }
+  }
+
+  claim before fit.fit(samples, length) {
+    length == options.dead_time.ns
+      and any fit.select(_, _, _) returned chosen { identical(samples, chosen) }
+  }
+
+  claim before report.curve_table(shown, fitted) {
+    (any curve.points(_, _) returned made { identical(shown, made) })
+      and if fitted is some(one) {
+        any fit.fit(_, _) returned checked { identical(one, checked) }
+      }
+  }
+
   counted = run.count(buffer, options.gate.ns) catch e {
     return io.report(2, "feynman: {options.run}: {e}")
   }
