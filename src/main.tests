@@ -89,3 +89,15 @@ test "a miss of under five errors is allowed, and widths outside the range don't
   expect fit_between("two.run", "1000ns", "2048us") == 0
   expect Stdout.out == expected_output("two-to-2048us.txt")
 }
+
+test "a range where the curve is flat has no decay constant" {
+  expect fit_between("sparse.run", "1ms", "10ms") == 1 and not Stdout.out.contains("alpha")
+  expect Log.lines
+    == ["feynman: no decay constant: the curve is too straight or too noisy in the fitting range"]
+}
+
+test "lost output has its own exit code, with or without a fit" {
+  Stdout.write_unbuffered.answer_next(:failed(:full))
+  expect fit_between("sparse.run", "10ns", each("6us", "100us")) == 3
+  expect Log.lines.any(line => line.contains("output was lost"))
+}
