@@ -6,6 +6,7 @@ pub const segment_count = 64
 // The first gate of a segment, or the end of the last. Segments differ in size by at most one gate.
 pub fn segment_start(segment: Int, gate_count: Int) -> Int {
   require 0 <= segment <= segment_count
+  claim if gate_count >= 0 { result == gate_count * segment / 64 }
 
   gate_count / segment_count * segment + gate_count % segment_count * segment / segment_count
 }

@@ -1,5 +1,5 @@
 // Keeps the sums that the variance at one gate width needs, without keeping the gates.
-import ./gates { Gate, Width, count_at, count_before, is_ascending, pairs_in }
+import ./gates { Gate, Time, Width, count_at, count_before, is_ascending, pairs_in }
 import ./jackknife { segment_count, segment_start }
 
 // Some gates' number, their total count, and the total of their squared counts.
@@ -28,8 +28,24 @@ pub type Tally {
   claim @open == (@counted.last() else Gate { index: 0, count: 0 })
   claim @events == @counted.sum(gate => gate.count)
   claim @squares == @counted.sum(gate => gate.count * gate.count)
+  claim @gate_count >= 0 and @marks.size <= 64
+  claim @next_segment == @gate_count * @marks.size / 64
+  claim every gate in @counted { gate.index < @next_segment }
+  claim every at, mark in @marks {
+    are_sums_before(mark, @counted, @gate_count * at / 64) and mark.gates <= @open.index
+  }
 
-pub fn Tally.new(width: Width, span: Int) -> Tally { Tally { width, gate_count: span / width } }
+spec fn are_sums_before(sums: Sums, gates: [Gate], end: Int) -> Bool {
+  sums.gates == end
+    and sums.events == count_before(gates, end)
+    and sums.squares == squares_before(gates, end)
+}
+
+spec fn squares_before(gates: [Gate], end: Int) -> Int {
+  gates.sum(gate => if gate.index < end { gate.count * gate.count } else { 0 })
+}
+
+pub fn Tally.new(width: Width, span: Time) -> Tally { Tally { width, gate_count: span / width } }
 
 // Adds the gates of one batch of events. Its first gate may be the last batch's last.
 pub fn Tally.add(edit self, batch: [Gate]) {
@@ -57,6 +73,12 @@ fn Tally.add_part(edit self, part: Gate) {
   }
 
   while part.index >= @next_segment {
+    invariant @marks.size <= 64 and @next_segment == @gate_count * @marks.size / 64
+    invariant every gate in @counted { gate.index < @next_segment }
+    invariant every at, mark in @marks {
+      are_sums_before(mark, @counted, @gate_count * at / 64) and mark.gates <= part.index
+    }
+
     @marks.push(Sums { gates: @next_segment, events: @events, squares: @squares })
     @next_segment = segment_start(@marks.size, @gate_count)
   }
@@ -85,10 +107,21 @@ pub fn Tally.pairs(self) -> i128 {
 }
 
 pub fn Tally.segments(self) -> List<Sums> {
+  // The segments are 64 consecutive runs of the gates, and each has the sums of its own.
+  claim result.size == 64 and every at, segment in result {
+    from = @gate_count * at / 64
+    to = @gate_count * (at + 1) / 64
+    segment.gates == to - from
+      and segment.events == count_before(@counted, to) - count_before(@counted, from)
+      and segment.squares == squares_before(@counted, to) - squares_before(@counted, from)
+  }
+
   List.filled_by(segment_count, at => @sums_before(at + 1).without(@sums_before(at)))
 }
 
 fn Tally.sums_before(self, segment: Int) -> Sums {
+  claim are_sums_before(result, @counted, @gate_count * segment / 64)
+
   // If no event has reached a segment, all of them are before it.
   @marks.get(segment) else Sums { ..@sums(), gates: segment_start(segment, @gate_count) }
 }
