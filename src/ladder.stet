@@ -55,14 +55,13 @@ pub fn Ladder.add(edit self, batch: [Time]) {
   if @tallies.size > 0 {
     var counts = gates.count(batch, @tallies[0].width)
     for level in 0..@tallies.size {
-      invariant every i, tally in @tallies {
-        tally.width == before[i].width and tally.gate_count == before[i].gate_count
-      }
-
-      // The narrower widths have the batch, the rest are as they were, and `counts` is for the
-      // next.
+      // The narrower widths have the batch.
       invariant every i in 0..level { is_tally_of(@tallies[i], @times + batch, latest) }
+
+      // The rest are as they were.
       invariant every i in level..before.size { identical(@tallies[i], before[i]) }
+
+      // `counts` is for the next width.
       invariant if level < before.size {
         are_gates_of(counts, batch, before[level].width, before[level].gate_count)
       }
