@@ -2,6 +2,7 @@
 
 ## Open questions
 - **Should a run that's made of a few long chains be refused?** It breaks rule 7, wherever the range starts, since one chain of 11 events can give a width its 50 pairs. Of simulated runs with 200 events and a Y_infinity of 4, a quarter gave a decay constant, and those were about 1.6 errors from the truth (root mean square), mostly above it. With 500 events and a Y_infinity of 20, it was 2.3. With 6,000 events, it was 1.0 to 1.1 and 1.2 to 1.3. Such runs are still fitted, since the owner asked for every other answer to stay as it is.
+- **Should the dead time's bias be corrected, or added to the errors?** The errors match the scatter, as rule 7 asks, but leave out a bias that can be larger. With a Y_infinity of 4 and a dead time of 2% of 1 / alpha, 100-second runs at 3,350 counts a second passed every check, with alpha 8% high (3 errors) and Y_infinity 10% low (5 errors). README.md has more cases. Either remedy would change the answers of every run with dead time, so they stay as they are.
 
 ## Rules that must always hold
 1. The gate counts at each width add up to exactly the events inside the span that the gates cover.
