@@ -1,6 +1,7 @@
 import grants
 import sim
 import tasks
+import ./acquisition { Acquisition }
 
 test "gates start at the first event, whatever the window's size" {
   buffer = EventBuffer.open(grants.readable("testdata/small.run"))
@@ -31,4 +32,33 @@ test "disorder that C overlooks still stops the count, inside a window or betwee
 test "a run without two gates is refused" {
   expect count(EventBuffer.open(grants.readable("testdata/empty.run")), 1) fails :too_short
   expect count(EventBuffer.open(grants.readable("testdata/small.run")), 28) fails :too_short
+}
+
+// Stands in for a run that's too long to keep in testdata/, with an event every microsecond.
+type Pulser { events: Size }
+
+Pulser is Acquisition {
+  forward open
+
+  fn size(self, _buffer: EventBuffer) -> Size { @events }
+  fn find_disorder(self, _buffer: EventBuffer) -> Size? { none }
+  fn window(
+    self,
+    _buffer: EventBuffer,
+    start: Size,
+    size: Size,
+    _earliest: Timestamp,
+  ) -> List<Timestamp> {
+    List.filled_by(size, at => Timestamp(1000 * (start + at)))
+  }
+}
+
+test "a run of 16 MB is counted in 2 MB, so no copy of it is kept" {
+  events = tasks.isolated(limits: tasks.Limits { memory: 2 << 20 }, () => {
+    with Acquisition = Pulser { events: 2_000_000 } {
+      count(EventBuffer.open(grants.readable("testdata/empty.run")), 1_000_000).events
+    }
+  })
+
+  expect events == 2_000_000
 }
