@@ -47,6 +47,11 @@ expect_exit 2 huge.run
 expect_text err 'event 2 is earlier than the one before it'
 rm huge.run
 
+# This name is in Latin-1, which isn't UTF-8.
+latin=$(printf 'r\351acteur.run')
+cp demo.run "$latin"
+expect_exit 0 "$latin"
+
 expect_exit 2 missing.run
 expect_text err 'No such file'
 
