@@ -41,9 +41,30 @@ static const char *map_run(int file, EventBuffer *buffer) {
   return buffer->timestamps[0] < 0 ? "its first timestamp is negative" : NULL;
 }
 
+// Returns a path's own bytes, for the caller to free. Stet passes a path as text, in which a byte
+// that isn't UTF-8 is escaped as the character U+10FE00 plus that byte (system.decode_file_name).
+static char *unescape_path(Text path) {
+  char *bytes = malloc(path.size + 1), *end = bytes;
+  if (!bytes) abort();
+  for (const char *next = path.data; *next;) {
+    if (strncmp(next, "\xF4\x8F\xBA", 3) == 0 || strncmp(next, "\xF4\x8F\xBB", 3) == 0) {
+      *end++ = (next[2] & 0x03) << 6 | (next[3] & 0x3F);
+      next += 4;
+    } else {
+      *end++ = *next++;
+    }
+  }
+
+  *end = 0;
+  return bytes;
+}
+
 static StetOutcome acquisition_EventBuffer_open(Text run, StetOutcome ok(EventBuffer *result)) {
-  int file = open(run.data, O_RDONLY | O_NONBLOCK);  // A named pipe would block otherwise.
-  if (file < 0) return stet_fail("%s", strerror(errno));
+  char *path = unescape_path(run);
+  int file = open(path, O_RDONLY | O_NONBLOCK);  // A named pipe would block otherwise.
+  int error = errno;
+  free(path);
+  if (file < 0) return stet_fail("%s", strerror(error));
 
   EventBuffer *buffer = calloc(1, sizeof *buffer);
   if (!buffer) abort();
