@@ -28,11 +28,20 @@ pub fn Fit.excess_at(self, width: Width) -> F64 {
 // weight to drag the curve down.
 const min_pairs = 50
 
+// Whether the samples are in order of width, with none listed twice.
+spec fn is_widening(samples: [Sample]) -> Bool {
+  every i in 1..samples.size { samples[i - 1].width < samples[i].width }
+}
+
 // Returns the points that a fit can use. The dead time's correction doesn't hold for gates much
 // narrower than twice its length, and a point needs an error to have a weight.
 pub fn select(points: [Point], range: Range, dead_time: Time) -> List<Sample> {
   claim every sample in result {
     range.from <= sample.width <= range.to and sample.width >= 2 * dead_time
+  }
+
+  claim if (every i in 1..points.size { points[i - 1].width < points[i].width }) {
+    is_widening(result)
   }
 
   // A width is fitted only if 50 pairs share its gates, and none is left out without a reason.
@@ -84,8 +93,8 @@ data Problem { samples: [Sample], dead_time: Time }
 // bend in the curve, and the error stops being a fair guide.
 const significance = 4.0
 
-// The samples are in order of width.
 pub fn fit(samples: [Sample], dead_time: Time) -> Fit {
+  proved require is_widening(samples)
   require every sample in samples { sample.width > dead_time }
 
   // A decay constant is only reported if the data determine it.
