@@ -28,6 +28,11 @@ pub fn points(ladder: Ladder, dead_time: DeadTime) -> List<Point> {
     result[i].gate_count == tally.gate_count and result[i].events == tally.events
   }
 
+  // A width has an error unless it has fewer than 64 gates, or all its events are in one segment.
+  claim every i, tally in ladder.tallies {
+    (result[i].spread is none) == (tally.gate_count < 64 or is_in_one_segment(tally))
+  }
+
   ladder.tallies.map(tally => {
     measured = excess(tally.sums())
     Point {
@@ -42,9 +47,15 @@ pub fn points(ladder: Ladder, dead_time: DeadTime) -> List<Point> {
   })
 }
 
-// Returns none if a segment has no gates, or has all the events.
+spec fn is_in_one_segment(tally: Tally) -> Bool {
+  any segment in tally.segments() { segment.events == tally.events }
+}
+
 fn spread(tally: Tally, dead_time: DeadTime) -> Spread? {
+  claim (result is none) == (tally.gate_count < 64 or is_in_one_segment(tally))
+
   segments = tally.segments()
+  prove (segments[0].gates == 0) == (tally.gate_count < 64)  // The first is the smallest.
   if segments.any(segment => segment.gates == 0 or segment.events == tally.events) { return none }
   replicates =
     segments.map(segment => dead_time.corrected(excess(tally.sums().without(segment)), tally.width))
