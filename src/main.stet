@@ -43,11 +43,17 @@ fn analyze(buffer: EventBuffer, options: Options) -> u8 {
     any fit.fit(_, _) returned checked { identical(shown, checked) }
   }
 
+  // An exit code of 0 tells a script that there's a decay constant to quote.
+  claim if succeeds { (result == 0) == (fit.fit returned _) }
+
   // Each stage is given the user's options, and what the stage before it found.
   claim before run.count(read_from, base, _) { read_from == buffer and base == options.gate.ns }
   claim before curve.points(ladder, detector) {
-    detector.length == options.dead_time.ns
-      and any run.count(_, _, _) returned made { identical(ladder, made.ladder) }
+    detector.length == options.dead_time.ns and any run.count(_, _, _) returned made {
+      identical(ladder, made.ladder)
+        and DeadTime.at_rate(options.dead_time.ns, made.rate()) is some(at_own_rate)
+        and identical(detector, at_own_rate)
+    }
   }
 
   claim before fit.select(offered, limits, length) {
