@@ -43,6 +43,14 @@ test "the correction removes the exact excess of events with no chains" {
   expect dead_time.corrected(renewal_excess(lost, F64(width) / 1000.0), width).abs() < 1e-8
 }
 
+test "for gates of a few dead times, it's only out by a term in the square of the lost share" {
+  lost = each(0.001, 0.01, 0.2, 0.5)
+  width = each(1001, 1500, 1999, 2000, 3000, 4000, 8000)
+  dead_time = try DeadTime.at_rate(1000, lost * 1e6)
+  exact = renewal_excess(lost, F64(width) / 1000.0)
+  expect dead_time.excess_without_chains(width).is_near(exact, lost * lost / 2.0)
+}
+
 test "events with no chains have no excess once corrected" {
   plain = Assembly { source: 250_000.0, detection: 1e6, capture: 0.0, fission: 0.0 }
   points = curve_of(plain.arrivals(1.0, 1), 1000, 250)  // A fifth of the counts are lost.

@@ -23,6 +23,20 @@ test "the curve is printed even if it can't be fitted" {
     """
 }
 
+test "with dead time, the measured and the corrected excess each have their own column" {
+  // These are from README.md's formula, with p = 2 ns * 9 / 55 ns.
+  expect feynman("testdata/small.run --gate 10ns --dead-time 2ns {any_range}") == 1
+  expect Stdout.out == """
+    10 events in 0.000000055 s, at 163636364 per s
+    The detector was dead for 32.727% of the time
+
+    width/us  gates  events  Y_measured  Y_corrected  error  Y_fitted
+        0.01      5       8   -0.187500     1.049562      -         -
+        0.02      2       6    1.666667     7.206110      -         -
+
+    """
+}
+
 table Refused   | arguments: Str                              | message: Str {
   torn          | "torn.run --gate 1ns --dead-time 0"         | "whole number of 8-byte timestamps"
   out_of_order  | "out-of-order.run --gate 1ns --dead-time 0" | "event 4 is earlier than"
