@@ -1,8 +1,10 @@
 # Notes
 
 ## Open questions
-- **Should a run that's made of a few long chains be refused?** It breaks rule 7, wherever the range starts, since one chain of 11 events can give a width its 50 pairs. Of simulated runs with 200 events and a Y_infinity of 4, a quarter gave a decay constant, and those were about 1.6 errors from the truth (root mean square), mostly above it. With 500 events and a Y_infinity of 20, it was 2.3. With 6,000 events, it was 1.0 to 1.1 and 1.2 to 1.3. Such runs are still fitted, since the owner asked for every other answer to stay as it is.
-- **Should the dead time's bias be corrected, or added to the errors?** The errors match the scatter, as rule 7 asks, but leave out a bias that can be larger. With a Y_infinity of 4 and a dead time of 2% of 1 / alpha, 100-second runs at 3,350 counts a second passed every check, with alpha 8% high (3 errors) and Y_infinity 10% low (5 errors). README.md has more cases. Either remedy would change the answers of every run with dead time, so they stay as they are.
+- **Should a run with a pause in it be refused?** The span is from the first event to the last, so a pause, two recordings in one file or a stray first timestamp is counted as a time with no neutrons. README.md's example, whose alpha is 500, exits with 0 and gives 41.7 +/- 3.9 with a pause of five minutes, and 22.54 +/- 0.50 with an hour's. The pause enlarges the points' errors, so rule 8 doesn't stop it. The program could refuse a silence that's too long for the run's count rate, or leave it out of the gates. The spec says nothing of pauses, and either needs a limit that spares quiet runs, so such runs are still fitted.
+- **Should a range that starts far above 1 / alpha be refused?** The data don't determine alpha there, but noise sometimes passes the test of four errors that stands for rule 7. Of 1,000 runs of 12,000 events, fitted from six times 1 / alpha, 29 gave a decay constant, on average 4 errors too low. From eight times, 7 did, 7 errors too low. The program could ask for a fitted width below the fitted 1 / alpha, but that would also refuse good fits that start a little above it.
+- **Should a run that's made of a few long chains be refused?** It breaks rule 7, wherever the range starts, since one chain of 11 events can give a width its 50 pairs. What matters is the number of events over 1 + Y_infinity. Where that was 24 to 40, a quarter or so of simulated runs gave a decay constant, and those were 1.6 to 2.8 errors from the truth (root mean square), mostly above it. At 300, it was 1.1 to 1.3 errors, and at 1,200, it was 1.1. The program could ask for a minimum, but testdata/sparse.run, which the owner wants fitted, has only 200. Such runs are still fitted, since the owner asked for every other answer to stay as it is.
+- **Should the dead time's bias be corrected, or added to the errors?** The errors match the scatter, as rule 7 asks, but leave out a bias that can be larger. With a Y_infinity of 4 and a dead time of 2% of 1 / alpha, 100-second runs at 3,350 counts a second passed every check, with alpha 8% high (3 errors) and Y_infinity 10% low (5 errors). README.md has more cases, with alpha up to 22% high and Y_infinity up to 35% low. Either remedy would change the answers of every run with dead time, so they stay as they are.
 
 ## Rules that must always hold
 1. The gate counts at each width add up to exactly the events inside the span that the gates cover.
@@ -20,7 +22,7 @@
 - Events after a width's last whole gate aren't counted at that width. The run's last event is never counted, since it's at the end of the span.
 - Equal timestamps are separate events.
 - The count rate is the number of events less one, over the span. A dead time that isn't below the mean time between events is refused.
-- A width has no error if it has fewer than 64 gates, or if all its events are in one segment. An error is never less than that of Poisson events.
+- A width has no error if it has fewer than 64 gates, or if all its events are in one segment. A width's error is never less than that of Poisson events. The errors of alpha and Y_infinity have no such floor, so a pulser whose segments are all alike can get errors of almost 0.
 - The fit uses the widths in the range, ends included, that have an error, are at least twice the dead time, and have at least 50 pairs. It needs three.
 - For gates no wider than the dead time, the correction removes the excess -R T of a gate that holds one event at most.
 - There's no decay constant unless some fitted point, alpha and Y_infinity are each more than four standard errors above zero, and 1 / alpha is within a factor of 100 of the fitted widths.
