@@ -44,6 +44,8 @@ table Refused   | arguments: Str                              | message: Str {
   zero_gate     | "small.run --gate 0s --dead-time 0"         | "must be at least 1ns"
   negative_dead | "small.run --gate 1ns --dead-time -1ns"     | "can't be negative"
   always_dead   | "small.run --gate 1ns --dead-time 7ns"      | "mean time between events"
+  paused_wide   | "over.run --gate 2s --dead-time 0"          | "doesn't span two gates"
+  paused_dead   | "over.run --gate 1us --dead-time 6ms"       | "mean time between events"
 }
 
 test "bad input is refused with the reason" {
@@ -108,6 +110,25 @@ test "a range where the curve is flat has no decay constant" {
   expect fit_between("sparse.run", "1ms", "10ms") == 1 and not Stdout.out.contains("alpha")
   expect Log.lines
     == ["feynman: no decay constant: the curve is too straight or too noisy in the fitting range"]
+}
+
+test "a silence of exactly 200 times the mean isn't a pause" {
+  expect fit_between("edge.run", "2000ns", "64000ns") == 0 and Log.lines.is_empty()
+  expect Stdout.out == expected_output("edge.txt")
+}
+
+test "a run with a pause has no decay constant" {
+  expect fit_between("over.run", "2000ns", "64000ns") == 1
+  expect Stdout.out == expected_output("over.txt")
+  expect Log.lines
+    == ["feynman: no decay constant: the run has a pause of 1.057355035 s after event 400"]
+}
+
+test "the earlier of two equal pauses is named, ahead of a range with too few widths" {
+  expect fit_between("twice.run", "1ms", "1ms") == 1
+  expect Stdout.out == expected_output("twice.txt")
+  expect Log.lines
+    == ["feynman: no decay constant: the run has a pause of 3296.439245001 s after event 160"]
 }
 
 test "lost output has its own exit code, with or without a fit" {

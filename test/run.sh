@@ -32,6 +32,25 @@ expect_text err 'the fitted curve misses the point at 16 us by 22.4 errors'
 expect_exit 1 demo.run 50ms 0
 expect_text err 'the fitted curve misses the point at 16 us by 50.4 errors'
 
+# Writes the run with a pause put in. Usage: pause AFTER_EVENT SECONDS
+pause() {
+  python3 -c '
+import array, sys
+after, seconds = map(int, sys.argv[1:])
+run = array.array("q", sys.stdin.buffer.read())
+run[after:] = array.array("q", (timestamp + seconds * 10**9 for timestamp in run[after:]))
+run.tofile(sys.stdout.buffer)' "$@" < demo.run
+}
+
+pause 594182 300 > paused.run
+expect_exit 1 paused.run
+expect_text err 'no decay constant: the run has a pause of 300.00035521 s after event 594182'
+
+# The first timestamp is an hour before the rest.
+pause 1 3600 > stray.run
+expect_exit 1 stray.run
+expect_text err 'the run has a pause of 3600.000115242 s after event 1'
+
 { cat demo.run; head -c 8 demo.run; } > last.run
 expect_exit 2 last.run
 expect_text err "event $(($(wc -c < demo.run) / 8 + 1)) is earlier than the one before it"

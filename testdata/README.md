@@ -10,5 +10,8 @@ Runs for the tests. `od -An -td8 FILE` prints one.
 | empty.run | None |
 | sparse.run | 404 events in 135 s, drawn with an alpha of 250,000 per second |
 | two.run | 600 events in 135 s, with two decay times |
+| edge.run | 401 events, with a last silence of exactly 200 times the mean |
+| over.run | The same, with the last event 1 ns later |
+| twice.run | 480 events, with two equal pauses |
 
 expected/ has what the program should print for the cases in src/main.tests.
