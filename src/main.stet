@@ -12,6 +12,7 @@ import ./dead_time { DeadTime }
 import ./fit { Range }
 import ./report
 import ./run
+import ./silence { has_pause }
 
 // Fits the prompt decay constant to a run's Feynman curve. Times have units: 250ns, 1.5us, 20ms.
 data Options {
@@ -35,6 +36,11 @@ type NotNegative = NanoDuration where it.ns >= 0, "can't be negative"
 
 // Only a small window of the run crosses over from C at a time, however long the run is.
 claim before EventBuffer.window(_, _, size, _) { size <= 8192 }
+
+// No decay constant is reported from a run with a pause, wherever it falls.
+claim before report.estimates(_) {
+  any run.count(_, _, _) returned made { not has_pause(made.ladder.times) }
+}
 
 // Returns the exit code.
 fn analyze(buffer: EventBuffer, options: Options) -> u8 {

@@ -1,4 +1,5 @@
 import system { FakeEnv, FakeLog, FakeStdout }
+import ./acquisition { Acquisition, Timestamp }
 
 with Env = FakeEnv.new(), Log = FakeLog.new(), Stdout, Console = FakeStdout.new()
 
@@ -129,6 +130,45 @@ test "the earlier of two equal pauses is named, ahead of a range with too few wi
   expect Stdout.out == expected_output("twice.txt")
   expect Log.lines
     == ["feynman: no decay constant: the run has a pause of 3296.439245001 s after event 160"]
+}
+
+// Serves these timestamps, whichever file is opened.
+type Recording { timestamps: List<Timestamp> }
+
+Recording is Acquisition {
+  forward open
+
+  fn size(self, _buffer: EventBuffer) -> Size { @timestamps.size }
+  fn find_disorder(self, _buffer: EventBuffer) -> Size? { none }
+  fn window(
+    self,
+    _buffer: EventBuffer,
+    start: Size,
+    size: Size,
+    _earliest: Timestamp,
+  ) -> List<Timestamp> {
+    copy @timestamps[start..start + size]
+  }
+}
+
+test "a pause is found wherever it falls, and a nanosecond less isn't one" (clock: u32) {
+  // The first and last places, and those around the end of each window.
+  after = each(1, 2, 5000, 8191, 8192, 8193, 16_384, 16_400)
+  extra = each(0, 1)
+
+  // The other 16,399 silences are 81 us each. One of 16.399 ms makes the mean 1 / 200 of that.
+  timestamps = List.filled_by(16_401, at => {
+    Timestamp(clock + 81_000 * at + if at < after { 0 } else { 16_399_000 + extra - 81_000 })
+  })
+
+  with Acquisition = Recording { timestamps } { expect fit_between("empty.run", "1ms", "1s") == 1 }
+  reason = if extra == 0 {
+    "the fitting range has no significant excess variance"
+  } else {
+    "the run has a pause of 0.016399001 s after event {after}"
+  }
+
+  expect Log.lines == ["feynman: no decay constant: " + reason]
 }
 
 test "lost output has its own exit code, with or without a fit" {
