@@ -3,6 +3,7 @@ import random
 import ./gates { Time, Width }
 import ./ladder { Ladder }
 import ./run { Run }
+import ./silence { Silences }
 
 // Rates are per second. Each neutron is detected, is captured or causes a fission that frees two.
 pub data Assembly { source: F64, detection: F64, capture: F64, fission: F64 }
@@ -46,7 +47,8 @@ pub fn record(arrivals: [Int], dead_time: Time, base: Width) -> Run {
     live_at = arrival + dead_time
   }
 
-  var ladder = Ladder(base, times[times.size - 1])
+  var ladder = Ladder(base, times[times.size - 1]), silences = Silences()
   ladder.add(times)
-  Run { events: times.size, ladder }
+  silences.add(times)
+  Run { events: times.size, ladder, pause: silences.pause() }
 }

@@ -29,7 +29,7 @@ pub fn Fit.excess_at(self, width: Width) -> F64 {
 const min_pairs = 50
 
 // Whether the samples are in order of width, with none listed twice.
-spec fn is_widening(samples: [Sample]) -> Bool {
+pub spec fn is_widening(samples: [Sample]) -> Bool {
   every i in 1..samples.size { samples[i - 1].width < samples[i].width }
 }
 

@@ -12,7 +12,8 @@ import ./dead_time { DeadTime }
 import ./fit { Range }
 import ./report
 import ./run
-import ./silence { has_pause }
+import ./silence { has_pause, is_longest }
+import ./verdict
 
 // Fits the prompt decay constant to a run's Feynman curve. Times have units: 250ns, 1.5us, 20ms.
 data Options {
@@ -42,6 +43,17 @@ claim before report.estimates(_) {
   any run.count(_, _, _) returned made { not has_pause(made.ladder.times) }
 }
 
+// A run is refused for a pause only if it has one, and then always, with its longest silence named.
+claim before report.reason(refusal) {
+  any run.count(_, _, _) returned made {
+    if refusal is :paused(named) {
+      has_pause(made.ladder.times) and is_longest(named, made.ladder.times)
+    } else {
+      not has_pause(made.ladder.times)
+    }
+  }
+}
+
 // Returns the exit code.
 fn analyze(buffer: EventBuffer, options: Options) -> u8 {
   // The only decay constant that's reported is one that passed the fit's checks.
@@ -50,7 +62,7 @@ fn analyze(buffer: EventBuffer, options: Options) -> u8 {
   }
 
   // An exit code of 0 tells a script that there's a decay constant to quote.
-  claim if succeeds { (result == 0) == (fit.fit returned _) }
+  claim if succeeds { (result == 0) == (verdict.accepted_fit returned _) }
 
   // Each stage is given the user's options, and what the stage before it found.
   claim before run.count(read_from, base, _) { read_from == buffer and base == options.gate.ns }
@@ -91,7 +103,8 @@ fn analyze(buffer: EventBuffer, options: Options) -> u8 {
   points = curve.points(counted.ladder, dead_time)
   range = Range { from: options.fit_from.ns, to: options.fit_to.ns }
   summary = report.summary(counted, dead_time)
-  found = fit.fit(fit.select(points, range, dead_time.length), dead_time.length) catch e {
+  samples = fit.select(points, range, dead_time.length)
+  found = verdict.accepted_fit(counted, samples, dead_time.length) catch e {
     // The curve is what shows which range to try next.
     io.write_stdout("{summary}\n{report.curve_table(points, none)}")
     return io.report(1, "feynman: no decay constant: {system.unquoted_line(report.reason(e))}")

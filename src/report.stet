@@ -4,6 +4,7 @@ import ./curve { Point }
 import ./dead_time { DeadTime }
 import ./fit { Estimate, Fit, NoFit }
 import ./run { Run }
+import ./verdict { Refusal }
 
 pub fn summary(run: Run, dead_time: DeadTime) -> Text {
   span = exact_decimal(run.ladder.span, 9)
@@ -25,7 +26,15 @@ pub fn estimates(fit: Fit) -> Text {
     """
 }
 
-pub fn reason(no_fit: NoFit) -> Text {
+pub fn reason(refusal: Refusal) -> Text {
+  match refusal {
+    :paused(pause) =>
+      "the run has a pause of {exact_decimal(pause.length, 9)} s after event {pause.after}"
+    :no_fit(no_fit) => no_fit_reason(no_fit)
+  }
+}
+
+fn no_fit_reason(no_fit: NoFit) -> Text {
   match no_fit {
     :too_few_widths => "the fitting range has fewer than three usable gate widths"
     :no_excess => "the fitting range has no significant excess variance"

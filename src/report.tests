@@ -29,6 +29,6 @@ test "the decay constant is shown with its inverse, to the precision of their er
 }
 
 test "a miss has its width as in the table, and its errors to one place" {
-  expect reason(:missed(fit.Miss { width: 2560, errors: 5.04 }))
+  expect reason(:no_fit(:missed(fit.Miss { width: 2560, errors: 5.04 })))
     .starts_with("the fitted curve misses the point at 2.56 us by 5.0 errors, so")
 }

@@ -2,8 +2,9 @@
 import ./acquisition { EventBuffer, Timestamp, serves }
 import ./gates { Time, Width }
 import ./ladder { Ladder }
+import ./silence { Silence, Silences, has_pause, is_longest }
 
-pub data Run { events: Size, ladder: Ladder }
+pub data Run { events: Size, ladder: Ladder, pause: Silence? }
 
 // The measured count rate per second. The first and last events bound the span, so it holds one
 // fewer interval than there are events.
@@ -42,6 +43,10 @@ pub fn count(buffer: EventBuffer, base: Width, window_size: WindowSize = 8192) -
     if succeeds and serves(buffer, timestamps) { is_run_of(result, timestamps) }
   }
 
+  // A pause is found if those events have one, and only then.
+  claim if succeeds { (result.pause is not none) == has_pause(result.ladder.times) }
+  claim if succeeds and result.pause is some(pause) { is_longest(pause, result.ladder.times) }
+
   // The widths start at the base, and go on for as long as two gates fit.
   claim if succeeds {
     result.ladder.tallies.size > 0 and result.ladder.tallies[0].width == base
@@ -68,15 +73,19 @@ pub fn count(buffer: EventBuffer, base: Width, window_size: WindowSize = 8192) -
   var ladder = Ladder(base, last - first)
   if ladder.tallies.is_empty() { fail Unusable.too_short }
 
-  var start = 0
+  var silences = Silences(), start = 0
   while start < events {
+    invariant silences.times == ladder.times
+
     size = min(window_size, events - start)
     window = buffer.window(start, size, first + ladder.latest)
-    ladder.add(since(first, window))
+    times = since(first, window)
+    ladder.add(times)
+    silences.add(times)
     start += size
   }
 
-  Run { events, ladder }
+  Run { events, ladder, pause: silences.pause() }
 }
 
 fn since(first: Timestamp, window: [Timestamp]) -> List<Time> {

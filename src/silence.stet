@@ -1,10 +1,70 @@
 // Looks for a pause in a run. A silence is the time between two successive events.
 import ./gates { Time }
 
+pub data Silence {
+  length: Time,
+  after: Size,  // The number of the event that it follows, counting from 1.
+}
+
 // Whether some silence is more than 200 times the mean, which is the span over the number of events
 // less one.
 pub spec fn has_pause(times: [Time]) -> Bool {
   any i in 1..times.size {
     (times[i] - times[i - 1]) * (times.size - 1) > 200 * (times[times.size - 1] - times[0])
   }
+}
+
+// Whether this is the longest silence, and the earliest of those that are as long.
+pub spec fn is_longest(silence: Silence, times: [Time]) -> Bool {
+  1 <= silence.after < times.size
+    and silence.length == times[silence.after] - times[silence.after - 1]
+    and (every i in 1..silence.after { times[i] - times[i - 1] < silence.length })
+    and every i in 1..times.size { times[i] - times[i - 1] <= silence.length }
+}
+
+// Keeps the longest silence so far, since the mean isn't known until the run ends.
+pub type Silences {
+  pub readonly times: ProofOnly<List<Time>> = proof_only([]),  // Every event that was added.
+  events: Size = 0,
+  first: Time = 0,
+  latest: Time = 0,
+  longest: Silence? = none,
+}
+  claim @events == @times.size
+  claim if @events > 0 { @first == @times[0] and @latest == @times[@events - 1] }
+  claim if @longest is some(silence) { is_longest(silence, @times) } else { @events < 2 }
+
+pub fn Silences.new() -> Silences { Silences {} }
+
+pub fn Silences.add(edit self, batch: [Time]) {
+  claim @times == old @times + batch
+
+  for time in batch { @add_event(time) }
+}
+
+fn Silences.add_event(edit self, time: Time) {
+  claim @times == old @times + [time]
+
+  length = Time(time - @latest)
+  if @events == 0 {
+    @first = time
+  } else if not (@longest is some(longest) and longest.length >= length) {
+    @longest = Silence { length, after: @events }
+  }
+
+  @times = proof_only(@times + [time])
+  @events += 1
+  @latest = time
+}
+
+const max_means = 200
+
+// Returns the longest silence, if it's a pause.
+pub fn Silences.pause(self) -> Silence? {
+  claim (result is not none) == has_pause(@times)
+  claim if result is some(pause) { is_longest(pause, @times) }
+
+  longest = try @longest
+  span = @latest - @first
+  if i128(longest.length) * (@events - 1) > i128(span) * max_means { longest } else { none }
 }
