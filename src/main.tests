@@ -171,6 +171,20 @@ test "a pause is found wherever it falls, and a nanosecond less isn't one" (cloc
   expect Log.lines == ["feynman: no decay constant: " + reason]
 }
 
+test "a fit that starts at more than twice its 1 / alpha has no decay constant" {
+  expect fit_between("late.run", "9200ns", "400us") == 1
+  expect Stdout.out == expected_output("late-from-9200ns.txt")
+  expect Log.lines == [
+    "feynman: no decay constant: the narrowest fitted width is more than twice 1 / alpha, "
+      + "so start the range lower",
+  ]
+}
+
+test "a fit may start at just under twice its 1 / alpha" {
+  expect fit_between("late.run", "8200ns", "400us") == 0 and Log.lines.is_empty()
+  expect Stdout.out == expected_output("late-from-8200ns.txt")
+}
+
 test "lost output has its own exit code, with or without a fit" {
   Stdout.write_unbuffered.answer_next(:failed(:full))
   expect fit_between("sparse.run", "10ns", each("6us", "100us")) == 3

@@ -13,5 +13,6 @@ Runs for the tests. `od -An -td8 FILE` prints one.
 | edge.run | 401 events, with a last silence of exactly 200 times the mean |
 | over.run | The same, with the last event 1 ns later |
 | twice.run | 480 events, with two equal pauses |
+| late.run | 1,600 events in 135 s, whose 1 / alpha is about 4 us |
 
 expected/ has what the program should print for the cases in src/main.tests.
