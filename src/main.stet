@@ -43,6 +43,11 @@ claim before report.estimates(_) {
   any run.count(_, _, _) returned made { not has_pause(made.ladder.times) }
 }
 
+// Nor from a fit whose widths are all more than twice its 1 / alpha. They're in nanoseconds.
+claim before report.estimates(shown) {
+  any width in shown.widths { F64(width) * shown.decay_constant.value <= 2e9 }
+}
+
 // A run is refused for a pause only if it has one, and then always, with its longest silence named.
 claim before report.reason(refusal) {
   any run.count(_, _, _) returned made {
