@@ -43,7 +43,7 @@ claim before report.estimates(_) {
   any run.count(_, _, _) returned made { not has_pause(made.ladder.times) }
 }
 
-// Nor from a fit whose widths are all more than twice its 1 / alpha. They're in nanoseconds.
+// Nor from a fit whose widths, in nanoseconds, are all more than twice its 1 / alpha.
 claim before report.estimates(shown) {
   any width in shown.widths { F64(width) * shown.decay_constant.value <= 2e9 }
 }

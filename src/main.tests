@@ -185,6 +185,12 @@ test "a fit may start at just under twice its 1 / alpha" {
   expect Stdout.out == expected_output("late-from-8200ns.txt")
 }
 
+test "it's the narrowest fitted width that counts, and not where the range starts" {
+  // The range starts at 1 ns, but the gates don't.
+  expect feynman("testdata/late.run --gate 9200ns --dead-time 0 --fit-from 1ns --fit-to 400us") == 1
+  expect Log.lines.any(line => line.contains("more than twice 1 / alpha"))
+}
+
 test "lost output has its own exit code, with or without a fit" {
   Stdout.write_unbuffered.answer_next(:failed(:full))
   expect fit_between("sparse.run", "10ns", each("6us", "100us")) == 3

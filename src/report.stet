@@ -31,6 +31,8 @@ pub fn reason(refusal: Refusal) -> Text {
     :paused(pause) =>
       "the run has a pause of {exact_decimal(pause.length, 9)} s after event {pause.after}"
     :no_fit(no_fit) => no_fit_reason(no_fit)
+    :starts_late =>
+      "the narrowest fitted width is more than twice 1 / alpha, " + "so start the range lower"
   }
 }
 

@@ -5,21 +5,42 @@ import ./run { Run }
 import ./silence { Silence }
 
 // Only one reason is given, which is the first of these that applies.
-pub type Refusal = paused(Silence) | no_fit(NoFit)
+pub type Refusal = paused(Silence) | no_fit(NoFit) | starts_late
 
 pub fn accepted_fit(run: Run, samples: [Sample], dead_time: Time) -> Fit {
   proved require is_widening(samples)
 
-  // A fit is accepted if the run has no pause and the fit passed its own checks, and only then.
-  claim succeeds == (run.pause is none and fit.fit returned _)
   claim if succeeds {
     any fit.fit(_, _) returned found { identical(result, found) }
+  }
+
+  claim if succeeds {
+    any width in result.widths { F64(width) * result.decay_constant.value <= 2e9 }
   }
 
   // A pause comes before any other reason, whatever the range.
   claim (fails :paused(_)) == (run.pause is not none)
   claim if fails :paused(named) { run.pause == named }
 
+  // The fit's own reasons come next.
+  claim if run.pause is none { fit.fit called and (fails :no_fit(_)) == (fit.fit failed _) }
+
+  // A fit that passed those is refused if it's past a limit, and only then.
+  claim every fit.fit(_, _) returned found {
+    (fails :starts_late) == not (F64(found.widths[0]) * found.decay_constant.value <= 2e9)
+  }
+
   if run.pause is some(pause) { fail Refusal.paused(pause) }
-  fit.fit(samples, dead_time) catch e { fail Refusal.no_fit(e) }
+  found = fit.fit(samples, dead_time) catch e { fail Refusal.no_fit(e) }
+  if not starts_early_enough(found) { fail Refusal.starts_late }
+  found
 }
+
+// Whether a time is at most this many times the fitted 1 / alpha. It doesn't divide, so that a time
+// that's exactly at the limit isn't rounded past it.
+fn is_within(time: Time, decay_times: F64, found: Fit) -> Bool {
+  F64(time) * found.decay_constant.value <= decay_times * 1e9
+}
+
+// Later than this, the curve is so flat that noise can look like its bend.
+fn starts_early_enough(found: Fit) -> Bool { is_within(found.widths[0], 2.0, found) }
