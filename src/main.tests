@@ -191,6 +191,18 @@ test "it's the narrowest fitted width that counts, and not where the range start
   expect Log.lines.any(line => line.contains("more than twice 1 / alpha"))
 }
 
+test "a run with too few chains has no decay constant" {
+  expect fit_between("few.run", "2000ns", "64000ns") == 1
+  expect Stdout.out == expected_output("few.txt")
+  expect Log.lines
+    == ["feynman: no decay constant: the run holds too few chains, so take a longer one"]
+}
+
+test "300 events are enough for a Y_infinity of just under 1, though the gates hold only 299" {
+  expect fit_between("enough.run", "2000ns", "64000ns") == 0 and Log.lines.is_empty()
+  expect Stdout.out == expected_output("enough.txt")
+}
+
 test "lost output has its own exit code, with or without a fit" {
   Stdout.write_unbuffered.answer_next(:failed(:full))
   expect fit_between("sparse.run", "10ns", each("6us", "100us")) == 3

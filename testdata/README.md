@@ -14,5 +14,7 @@ Runs for the tests. `od -An -td8 FILE` prints one.
 | over.run | The same, with the last event 1 ns later |
 | twice.run | 480 events, with two equal pauses |
 | late.run | 1,600 events in 135 s, whose 1 / alpha is about 4 us |
+| few.run | 300 events, whose fitted Y_infinity is just over 1 |
+| enough.run | 300 events, whose fitted Y_infinity is just under 1 |
 
 expected/ has what the program should print for the cases in src/main.tests.
