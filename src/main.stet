@@ -48,6 +48,11 @@ claim before report.estimates(shown) {
   any width in shown.widths { F64(width) * shown.decay_constant.value <= 2e9 }
 }
 
+// Nor from one that rests on too few chains.
+claim before report.estimates(shown) {
+  any run.count(_, _, _) returned made { F64(made.events) >= 150.0 * (1.0 + shown.amplitude.value) }
+}
+
 // A run is refused for a pause only if it has one, and then always, with its longest silence named.
 claim before report.reason(refusal) {
   any run.count(_, _, _) returned made {
