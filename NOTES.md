@@ -1,7 +1,6 @@
 # Notes
 
 ## Open questions
-- **Should a run that's made of a few long chains be refused?** It breaks rule 7, wherever the range starts, since one chain of 11 events can give a width its 50 pairs. What matters is the number of events over 1 + Y_infinity. Where that was 24 to 40, a quarter or so of simulated runs gave a decay constant, and those were 1.6 to 2.8 errors from the truth (root mean square), mostly above it. At 300, it was 1.1 to 1.3 errors, and at 1,200, it was 1.1. The program could ask for a minimum, but testdata/sparse.run, which the owner wants fitted, has only 200. Such runs are still fitted, since the owner asked for every other answer to stay as it is.
 - **Should the dead time's bias be corrected, or added to the errors?** The errors match the scatter, as rule 7 asks, but leave out a bias that can be larger. With a Y_infinity of 4 and a dead time of 2% of 1 / alpha, 100-second runs at 3,350 counts a second passed every check, with alpha 8% high (3 errors) and Y_infinity 10% low (5 errors). README.md has more cases, with alpha up to 22% high and Y_infinity up to 35% low. Either remedy would change the answers of every run with dead time, so they stay as they are.
 
 ## Rules that must always hold
@@ -15,6 +14,7 @@
 8. No decay constant is reported from a curve that misses a fitted point by more than five errors.
 9. No decay constant is reported from a run with a pause, wherever in the run it falls, and no run without one is refused for a pause.
 10. No decay constant is reported from a fit whose narrowest fitted width is more than twice its own 1 / alpha.
+11. No decay constant is reported if the run has fewer events than 150 times (1 + the fitted Y_infinity).
 
 ## Other rules
 - Times on the command line are rounded down to whole nanoseconds.

@@ -203,6 +203,11 @@ test "300 events are enough for a Y_infinity of just under 1, though the gates h
   expect Stdout.out == expected_output("enough.txt")
 }
 
+test "a late start is given ahead of too few chains" {
+  expect fit_between("few.run", "16us", "400us") == 1 and Log.lines.size == 1
+  expect Log.lines[0].contains("more than twice 1 / alpha")
+}
+
 test "lost output has its own exit code, with or without a fit" {
   Stdout.write_unbuffered.answer_next(:failed(:full))
   expect fit_between("sparse.run", "10ns", each("6us", "100us")) == 3

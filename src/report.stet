@@ -33,6 +33,7 @@ pub fn reason(refusal: Refusal) -> Text {
     :no_fit(no_fit) => no_fit_reason(no_fit)
     :starts_late =>
       "the narrowest fitted width is more than twice 1 / alpha, " + "so start the range lower"
+    :too_few_chains => "the run holds too few chains, so take a longer one"
   }
 }
 

@@ -5,7 +5,7 @@ import ./run { Run }
 import ./silence { Silence }
 
 // Only one reason is given, which is the first of these that applies.
-pub type Refusal = paused(Silence) | no_fit(NoFit) | starts_late
+pub type Refusal = paused(Silence) | no_fit(NoFit) | starts_late | too_few_chains
 
 pub fn accepted_fit(run: Run, samples: [Sample], dead_time: Time) -> Fit {
   proved require is_widening(samples)
@@ -15,7 +15,8 @@ pub fn accepted_fit(run: Run, samples: [Sample], dead_time: Time) -> Fit {
   }
 
   claim if succeeds {
-    any width in result.widths { F64(width) * result.decay_constant.value <= 2e9 }
+    (any width in result.widths { F64(width) * result.decay_constant.value <= 2e9 })
+      and F64(run.events) >= 150.0 * (1.0 + result.amplitude.value)
   }
 
   // A pause comes before any other reason, whatever the range.
@@ -27,12 +28,16 @@ pub fn accepted_fit(run: Run, samples: [Sample], dead_time: Time) -> Fit {
 
   // A fit that passed those is refused if it's past a limit, and only then.
   claim every fit.fit(_, _) returned found {
-    (fails :starts_late) == not (F64(found.widths[0]) * found.decay_constant.value <= 2e9)
+    is_early = F64(found.widths[0]) * found.decay_constant.value <= 2e9
+    has_chains = F64(run.events) >= 150.0 * (1.0 + found.amplitude.value)
+    (fails :starts_late) == not is_early
+      and (fails :too_few_chains) == (is_early and not has_chains)
   }
 
   if run.pause is some(pause) { fail Refusal.paused(pause) }
   found = fit.fit(samples, dead_time) catch e { fail Refusal.no_fit(e) }
   if not starts_early_enough(found) { fail Refusal.starts_late }
+  if not has_enough_chains(found, run.events) { fail Refusal.too_few_chains }
   found
 }
 
@@ -44,3 +49,8 @@ fn is_within(time: Time, decay_times: F64, found: Fit) -> Bool {
 
 // Later than this, the curve is so flat that noise can look like its bend.
 fn starts_early_enough(found: Fit) -> Bool { is_within(found.widths[0], 2.0, found) }
+
+// A chain gives about 1 + Y_infinity events. With fewer chains than this, the errors are too small.
+fn has_enough_chains(found: Fit, events: Size) -> Bool {
+  F64(events) >= 150.0 * (1.0 + found.amplitude.value)
+}

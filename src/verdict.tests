@@ -14,3 +14,10 @@ test "a fit may start at exactly twice 1 / alpha, and no later" {
   expect starts_early_enough(fit_of(250_000.0, 1.0))
   expect not starts_early_enough(fit_of(250_000.000_001, 1.0))
 }
+
+test "exactly 150 times (1 + Y_infinity) events are enough, and no fewer" {
+  (amplitude, events) = each((0.5, 225), (1.0, 300), (20.0, 3150))
+  expect has_enough_chains(fit_of(500.0, amplitude), events)
+  expect not has_enough_chains(fit_of(500.0, amplitude), events - 1)
+  expect not has_enough_chains(fit_of(500.0, amplitude + 1e-9), events)
+}
