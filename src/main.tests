@@ -208,6 +208,19 @@ test "a late start is given ahead of too few chains" {
   expect Log.lines[0].contains("more than twice 1 / alpha")
 }
 
+const caution = "feynman: caution: the dead time is over 1% of 1 / alpha, "
+  + "so alpha may be high and Y_infinity low by more than their errors"
+
+// Analyzes sparse.run, whose 1 / alpha is about 4.13 us.
+fn fit_with_dead_time(length: Str, to: Str = "100us") -> u8 {
+  feynman("testdata/sparse.run --gate 2560ns --dead-time {length} --fit-from 2560ns --fit-to {to}")
+}
+
+test "a long dead time gets a caution, and the same output" {
+  expect fit_with_dead_time("50ns") == 0 and Log.lines == [caution]
+  expect Stdout.out == expected_output("sparse-dead-50ns.txt")
+}
+
 test "lost output has its own exit code, with or without a fit" {
   Stdout.write_unbuffered.answer_next(:failed(:full))
   expect fit_between("sparse.run", "10ns", each("6us", "100us")) == 3
