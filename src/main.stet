@@ -74,6 +74,13 @@ fn analyze(buffer: EventBuffer, options: Options) -> u8 {
   // An exit code of 0 tells a script that there's a decay constant to quote.
   claim if succeeds { (result == 0) == (verdict.accepted_fit returned _) }
 
+  // It comes with a line on standard error just when the dead time is over 1% of 1 / alpha.
+  claim if succeeds and result == 0 {
+    every report.estimates(shown) returned _ {
+      (Log.line never called) == (F64(options.dead_time.ns) * shown.decay_constant.value <= 1e7)
+    }
+  }
+
   // Each stage is given the user's options, and what the stage before it found.
   claim before run.count(read_from, base, _) { read_from == buffer and base == options.gate.ns }
   claim before curve.points(ladder, detector) {
