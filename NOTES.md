@@ -1,7 +1,7 @@
 # Notes
 
 ## Open questions
-- **Should the dead time's bias be corrected, or added to the errors?** The errors match the scatter, as rule 7 asks, but leave out a bias that can be larger. With a Y_infinity of 4 and a dead time of 2% of 1 / alpha, 100-second runs at 3,350 counts a second passed every check, with alpha 8% high (3 errors) and Y_infinity 10% low (5 errors). README.md has more cases, with alpha up to 22% high and Y_infinity up to 35% low. Either remedy would change the answers of every run with dead time, so they stay as they are.
+None.
 
 ## Rules that must always hold
 1. The gate counts at each width add up to exactly the events inside the span that the gates cover.

@@ -128,6 +128,10 @@ fn analyze(buffer: EventBuffer, options: Options) -> u8 {
   }
 
   io.write_stdout("{summary}\n{report.estimates(found)}\n{report.curve_table(points, found)}")
+  if verdict.may_be_biased(found) {
+    Log.line("feynman: caution: {system.unquoted_line(report.bias_caution)}")
+  }
+
   0
 }
 

@@ -212,13 +212,30 @@ const caution = "feynman: caution: the dead time is over 1% of 1 / alpha, "
   + "so alpha may be high and Y_infinity low by more than their errors"
 
 // Analyzes sparse.run, whose 1 / alpha is about 4.13 us.
-fn fit_with_dead_time(length: Str, to: Str = "100us") -> u8 {
-  feynman("testdata/sparse.run --gate 2560ns --dead-time {length} --fit-from 2560ns --fit-to {to}")
+fn fit_with_dead_time(length: Str) -> u8 {
+  feynman("testdata/sparse.run --gate 2560ns --dead-time {length} --fit-from 2560ns --fit-to 100us")
 }
 
 test "a long dead time gets a caution, and the same output" {
   expect fit_with_dead_time("50ns") == 0 and Log.lines == [caution]
   expect Stdout.out == expected_output("sparse-dead-50ns.txt")
+}
+
+test "the caution starts between 0.99% and 1.01% of 1 / alpha" {
+  expect fit_with_dead_time("41ns") == 0 and Log.lines.is_empty()
+  expect fit_with_dead_time("42ns") == 0 and Log.lines == [caution]
+}
+
+test "there's no caution without a decay constant" {
+  // The fit is made, and then refused for too few chains.
+  expect feynman("testdata/few.run --gate 2us --dead-time 100ns --fit-from 2us --fit-to 64us") == 1
+  expect Log.lines.size == 1 and Log.lines[0].contains("too few chains")
+}
+
+test "there's no caution if the decay constant was lost" {
+  Stdout.write_unbuffered.answer_next(:failed(:full))
+  expect fit_with_dead_time("50ns") == 3
+  expect Log.lines.size == 1 and Log.lines[0].contains("output was lost")
 }
 
 test "lost output has its own exit code, with or without a fit" {

@@ -26,6 +26,9 @@ pub fn estimates(fit: Fit) -> Text {
     """
 }
 
+pub const bias_caution = "the dead time is over 1% of 1 / alpha, "
+  + "so alpha may be high and Y_infinity low by more than their errors"
+
 pub fn reason(refusal: Refusal) -> Text {
   match refusal {
     :paused(pause) =>

@@ -54,3 +54,6 @@ fn starts_early_enough(found: Fit) -> Bool { is_within(found.widths[0], 2.0, fou
 fn has_enough_chains(found: Fit, events: Size) -> Bool {
   F64(events) >= 150.0 * (1.0 + found.amplitude.value)
 }
+
+// Whether the dead time is long enough that the correction's bias may exceed the errors.
+pub fn may_be_biased(found: Fit) -> Bool { not is_within(found.dead_time, 0.01, found) }

@@ -21,3 +21,9 @@ test "exactly 150 times (1 + Y_infinity) events are enough, and no fewer" {
   expect not has_enough_chains(fit_of(500.0, amplitude), events - 1)
   expect not has_enough_chains(fit_of(500.0, amplitude + 1e-9), events)
 }
+
+test "a dead time of exactly 1% of 1 / alpha needs no caution, and any more does" {
+  expect not may_be_biased(Fit { ..fit_of(500.0, 1.0), dead_time: 20_000 })
+  expect may_be_biased(Fit { ..fit_of(500.0, 1.0), dead_time: 20_001 })
+  expect may_be_biased(Fit { ..fit_of(500.000_000_001, 1.0), dead_time: 20_000 })
+}
