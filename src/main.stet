@@ -98,6 +98,10 @@ fn analyze(buffer: EventBuffer, options: Options) -> u8 {
       and any curve.points(_, _) returned made { identical(offered, made) }
   }
 
+  claim before verdict.accepted_fit(judged, _, _) {
+    any run.count(_, _, _) returned made { identical(judged, made) }
+  }
+
   claim before fit.fit(samples, length) {
     length == options.dead_time.ns
       and any fit.select(_, _, _) returned chosen { identical(samples, chosen) }
