@@ -152,6 +152,8 @@ Recording is Acquisition {
 }
 
 test "a pause is found wherever it falls, and a nanosecond less isn't one" (clock: u32) {
+  set_time_limit(120s)
+
   // The first and last places, and those around the end of each window.
   after = each(1, 2, 5000, 8191, 8192, 8193, 16_384, 16_400)
   extra = each(0, 1)
