@@ -15,16 +15,24 @@ None.
 9. No decay constant is reported from a run with a pause, wherever in the run it falls, and no run without one is refused for a pause.
 10. No decay constant is reported from a fit whose narrowest fitted width is more than twice its own 1 / alpha.
 11. No decay constant is reported if the run has fewer events than 150 times (1 + the fitted Y_infinity).
+12. A tube that's left out changes nothing but its own line, the event numbers and the order check.
+13. The named tubes' events add up to the summary's.
+14. No decay constant is reported if a named tube falls silent.
+
+With `--tubes`, "the run" in these rules is the named tubes' events, merged. Rules 5 and 6 cover the whole file.
 
 ## Other rules
 - Times on the command line are rounded down to whole nanoseconds.
 - The widths double for as long as two whole gates fit in the span. A run with no such width is refused.
 - Events after a width's last whole gate aren't counted at that width. The run's last event is never counted, since it's at the end of the span.
 - Equal timestamps are separate events.
-- The count rate is the number of events less one, over the span. A dead time that isn't below the mean time between events is refused.
+- The count rate is the number of events less one, over the span. A `--dead-time` that isn't below the mean time between events is refused. So is a tube whose p is 1 or more, which comes after the checks of the run's order and span.
 - A width has no error if it has fewer than 64 gates, or if all its events are in one segment. A width's error is never less than that of Poisson events. The errors of alpha and Y_infinity have no such floor, so a pulser whose segments are all alike can get errors of almost 0.
-- The fit uses the widths in the range, ends included, that have an error, are at least twice the dead time, and have at least 50 pairs. It needs three.
+- The fit uses the widths in the range, ends included, that have an error, are at least twice the dead time, and have at least 50 pairs. It needs three. With `--tubes`, that's the longest named dead time, even if its tube has no events.
 - For gates no wider than the dead time, the correction removes the excess -R T of a gate that holds one event at most.
 - There's no decay constant unless some fitted point, alpha and Y_infinity are each more than four standard errors above zero, and 1 / alpha is within a factor of 100 of the fitted widths.
 - A miss is measured before any rounding, so one of 5.04 errors is refused, and shown as 5.0. Of equal misses, the narrowest is named.
+- In a list of tubes, a number is decimal digits alone, and a dead time is written as for `--dead-time`. Spaces and empty entries are malformed. If `--tubes` is given twice, the last list is used, as for any option.
+- A file with no events from the named tubes is refused as too short.
+- With `--tubes`, a pause is said to follow the last named event before it, by that event's number in the file.
 - A run's file mustn't change while it's being analyzed. If the part that's still to be read is cut off or put out of order, the program stops with a panic, and exits with 101.
