@@ -1,7 +1,8 @@
 // Holds a run's events, and serves them to acquisition.stet.
 //
-// A run is a file of signed 64-bit little-endian timestamps. The buffer is a read-only mapping of
-// that file, so it may be larger than memory, and nothing here changes after it's opened.
+// A run is a file of signed 64-bit little-endian timestamps. If it has tubes, the top 8 bits of each
+// are a tube's number instead. The buffer is a read-only mapping of that file, so it may be larger
+// than memory, and nothing here changes after it's opened.
 // cc:
 #include <errno.h>
 #include <fcntl.h>
@@ -17,7 +18,12 @@ _Static_assert(__BYTE_ORDER__ == __ORDER_LITTLE_ENDIAN__, "timestamps are served
 struct EventBuffer {
   int64_t *timestamps;  // NULL if there are none, since an empty file can't be mapped.
   int64_t size;
+  int64_t time_bits;  // The mask that leaves out any tube's number.
 };
+
+static int64_t time_at(const EventBuffer *buffer, int64_t at) {
+  return buffer->timestamps[at] & buffer->time_bits;
+}
 
 static void acquisition_free_EventBuffer(EventBuffer *self) {
   if (self->timestamps) munmap(self->timestamps, self->size * sizeof(int64_t));
@@ -38,7 +44,7 @@ static const char *map_run(int file, EventBuffer *buffer) {
   buffer->size = status.st_size / sizeof(int64_t);
 
   // A negative timestamp anywhere else is out of order.
-  return buffer->timestamps[0] < 0 ? "its first timestamp is negative" : NULL;
+  return time_at(buffer, 0) < 0 ? "its first timestamp is negative" : NULL;
 }
 
 // Returns a path's own bytes, for the caller to free. Stet passes a path as text, in which a byte
@@ -59,7 +65,7 @@ static char *unescape_path(Text path) {
   return bytes;
 }
 
-static StetOutcome acquisition_EventBuffer_open(Text run, StetOutcome ok(EventBuffer *result)) {
+static StetOutcome open_run(Text run, int64_t time_bits, StetOutcome ok(EventBuffer *result)) {
   char *path = unescape_path(run);
   int file = open(path, O_RDONLY | O_NONBLOCK);  // A named pipe would block otherwise.
   int error = errno;
@@ -68,6 +74,7 @@ static StetOutcome acquisition_EventBuffer_open(Text run, StetOutcome ok(EventBu
 
   EventBuffer *buffer = calloc(1, sizeof *buffer);
   if (!buffer) abort();
+  buffer->time_bits = time_bits;
   const char *problem = map_run(file, buffer);
   close(file);
   if (!problem) return ok(buffer);
@@ -76,11 +83,20 @@ static StetOutcome acquisition_EventBuffer_open(Text run, StetOutcome ok(EventBu
   return stet_fail("%s", problem);
 }
 
+static StetOutcome acquisition_EventBuffer_open(Text run, StetOutcome ok(EventBuffer *result)) {
+  return open_run(run, ~INT64_C(0), ok);
+}
+
+static StetOutcome acquisition_EventBuffer_open_tubes(Text run,
+                                                      StetOutcome ok(EventBuffer *result)) {
+  return open_run(run, (INT64_C(1) << 56) - 1, ok);
+}
+
 static int64_t acquisition_EventBuffer_size(EventBuffer *self) { return self->size; }
 
 static IntOrNone acquisition_EventBuffer_find_disorder(EventBuffer *self) {
   for (int64_t at = 1; at < self->size; at++) {
-    if (self->timestamps[at] < self->timestamps[at - 1]) return (IntOrNone){true, at};
+    if (time_at(self, at) < time_at(self, at - 1)) return (IntOrNone){true, at};
   }
   return (IntOrNone){.is_some = false};
 }
@@ -90,4 +106,10 @@ static IntList acquisition_EventBuffer_window(EventBuffer *self, int64_t start, 
   (void)earliest;  // The caller checks the answer against this.
   if (start > self->size || size > self->size - start) abort();
   return (IntList){size > 0 ? self->timestamps + start : NULL, size};
+}
+
+static U64List acquisition_EventBuffer_tube_window(EventBuffer *self, int64_t start, int64_t size,
+                                                   int64_t earliest) {
+  IntList window = acquisition_EventBuffer_window(self, start, size, earliest);
+  return (U64List){(uint64_t *)window.data, window.size};
 }

@@ -4,11 +4,19 @@ import grants
 
 pub type Timestamp = Int where it >= 0  // Nanoseconds on the detector's clock.
 
+// An event of a detector of several tubes. Its top 8 bits are its tube's number, and the other 56
+// are its timestamp.
+pub type Event = u64
+
+pub fn tube_of(event: Event) -> u8 { u8(event >> 56) }
+pub fn time_of(event: Event) -> Timestamp { Int(event % (1 << 56)) }
+
 // A handle to the buffer. The events stay in C until the handle is dropped.
 pub foreign type EventBuffer
 
 pub port Acquisition {
   EventBuffer.open(run: grants.Readable) -> EventBuffer fails glue.LibraryError
+  EventBuffer.open_tubes(run: grants.Readable) -> EventBuffer fails glue.LibraryError
   EventBuffer.size(self) readonly -> Size
 
   // Returns the position of the first event that's earlier than the one before it.
@@ -20,6 +28,13 @@ pub port Acquisition {
   EventBuffer.window(self, start: Size, size: Size, earliest: Timestamp) readonly -> List<Timestamp>
     guarded claim result.size == size
     guarded claim result.is_sorted(), result.is_empty() or result[0] >= earliest
+
+  // The same, for a buffer from `open_tubes`. The order is by time alone.
+  EventBuffer.tube_window(self, start: Size, size: Size, earliest: Timestamp) readonly
+    -> List<Event>
+    guarded claim result.size == size
+    guarded claim every i in 1..result.size { time_of(result[i - 1]) <= time_of(result[i]) }
+    guarded claim result.is_empty() or time_of(result[0]) >= earliest
 }
 
 // Whether every answer so far is what a buffer of these timestamps would give. Nothing can be

@@ -53,3 +53,35 @@ test "timestamps that C serves out of order are stopped on arrival" {
   expect not arrives(0, 5, 10)
   expect not arrives(3, 2, 30)
 }
+
+test "a tube's number is neither a sign nor a part of the time" {
+  buffer = EventBuffer.open_tubes(grants.readable("testdata/tubes-high.run"))
+  expect buffer.size() == 4 and buffer.find_disorder() is none
+
+  latest = (1 << 56) - 1
+  events = buffer.tube_window(0, 4, 0)
+  expect events.map(event => tube_of(event)) == [255, 128, 0, 255]
+  expect events.map(event => time_of(event)) == [0, 0, latest - 1, latest]
+}
+
+test "disorder is found between one tube's event and another's" {
+  expect EventBuffer.open_tubes(grants.readable("testdata/tubes-order.run")).find_disorder() == 5
+}
+
+fn arrives_from_tubes(start: Size, size: Size, earliest: Timestamp) -> Bool {
+  _ = tasks.isolated(() => {
+    buffer = EventBuffer.open_tubes(grants.readable("testdata/tubes-order.run"))
+    buffer.tube_window(start, size, earliest).size
+  }) catch tasks.StopReport(_) {
+    return false
+  }
+
+  true
+}
+
+test "tubes' events that C serves out of order are stopped on arrival" {
+  sim.allow_panics(2)
+  expect arrives_from_tubes(0, 5, 0) and arrives_from_tubes(5, 9, 370)
+  expect not arrives_from_tubes(0, 6, 0)
+  expect not arrives_from_tubes(5, 9, 371)
+}

@@ -136,7 +136,7 @@ test "the earlier of two equal pauses is named, ahead of a range with too few wi
 type Recording { timestamps: List<Timestamp> }
 
 Recording is Acquisition {
-  forward open
+  forward open, open_tubes, tube_window
 
   fn size(self, _buffer: EventBuffer) -> Size { @timestamps.size }
   fn find_disorder(self, _buffer: EventBuffer) -> Size? { none }

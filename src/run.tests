@@ -38,7 +38,7 @@ test "a run without two gates is refused" {
 type Pulser { events: Size }
 
 Pulser is Acquisition {
-  forward open
+  forward open, open_tubes, tube_window
 
   fn size(self, _buffer: EventBuffer) -> Size { @events }
   fn find_disorder(self, _buffer: EventBuffer) -> Size? { none }

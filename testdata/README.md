@@ -17,4 +17,11 @@ Runs for the tests. `od -An -td8 FILE` prints one.
 | few.run | 300 events, whose fitted Y_infinity is just over 1 |
 | enough.run | 300 events, whose fitted Y_infinity is just under 1 |
 
+These have tubes, and an event is written here as tube@time.
+
+| File | Events |
+|-|-|
+| tubes-high.run | 255@0, 128@0, 0@(2^56 - 2), 255@(2^56 - 1) |
+| tubes-order.run | 14 events, of which the fifth is 0@520 and the sixth is 9@370 |
+
 expected/ has what the program should print for the cases in src/main.tests.
