@@ -31,8 +31,8 @@ pub const bias_caution = "the dead time is over 1% of 1 / alpha, "
 
 pub fn reason(refusal: Refusal) -> Text {
   match refusal {
-    :paused(pause) =>
-      "the run has a pause of {exact_decimal(pause.length, 9)} s after event {pause.after}"
+    :paused(pause) => "the run has a pause of {exact_decimal(pause.length, 9)} s "
+      + "after event {pause.after + pause.left_out}"
     :no_fit(no_fit) => no_fit_reason(no_fit)
     :starts_late =>
       "the narrowest fitted width is more than twice 1 / alpha, " + "so start the range lower"

@@ -3,8 +3,14 @@ import ./acquisition { EventBuffer, Timestamp, serves }
 import ./gates { Time, Width }
 import ./ladder { Ladder }
 import ./silence { Silence, Silences, has_pause, is_longest }
+import ./tube { Tube }
 
-pub data Run { events: Size, ladder: Ladder, pause: Silence? }
+pub data Run {
+  events: Size,
+  ladder: Ladder,
+  pause: Silence?,
+  tubes: List<Tube> = [],  // Indexed by number, or empty if the file doesn't have tubes.
+}
 
 // The measured count rate per second. The first and last events bound the span, so it holds one
 // fewer interval than there are events.
@@ -32,7 +38,7 @@ spec fn is_run_of(run: Run, timestamps: [Timestamp]) -> Bool {
     and every i, time in run.ladder.times { time == timestamps[i] - timestamps[0] }
 }
 
-type WindowSize = Size where it >= 1
+pub type WindowSize = Size where it >= 1
 
 // The default window is small enough that its gates stay in the processor's cache.
 pub fn count(buffer: EventBuffer, base: Width, window_size: WindowSize = 8192) -> Run {
@@ -88,7 +94,7 @@ pub fn count(buffer: EventBuffer, base: Width, window_size: WindowSize = 8192) -
   Run { events, ladder, pause: silences.pause() }
 }
 
-fn since(first: Timestamp, window: [Timestamp]) -> List<Time> {
+pub fn since(first: Timestamp, window: [Timestamp]) -> List<Time> {
   proved require window.is_sorted(), window.is_empty() or window[0] >= first
   claim result.size == window.size and every i, time in result { time == window[i] - first }
 

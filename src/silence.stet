@@ -3,7 +3,8 @@ import ./gates { Time }
 
 pub data Silence {
   length: Time,
-  after: Size,  // The number of the event that it follows, counting from 1.
+  after: Size,         // The number of the event that it follows, counting from 1.
+  left_out: Size = 0,  // How many events before that one are in the file, but not in the run.
 }
 
 // Whether some silence is more than 200 times the mean, which is the span over the number of events
@@ -25,9 +26,9 @@ pub spec fn is_longest(silence: Silence, times: [Time]) -> Bool {
 // Keeps the longest silence so far, since the mean isn't known until the run ends.
 pub type Silences {
   pub readonly times: ProofOnly<List<Time>> = proof_only([]),  // Every event that was added.
-  events: Size = 0,
+  pub readonly events: Size = 0,
   first: Time = 0,
-  latest: Time = 0,
+  pub readonly latest: Time = 0,
   longest: Silence? = none,
 }
   claim @events == @times.size
@@ -42,7 +43,7 @@ pub fn Silences.add(edit self, batch: [Time]) {
   for time in batch { @add_event(time) }
 }
 
-fn Silences.add_event(edit self, time: Time) {
+pub fn Silences.add_event(edit self, time: Time) {
   claim @times == old @times + [time]
 
   length = Time(time - @latest)

@@ -1,0 +1,103 @@
+import grants
+import sim
+import tasks
+import ./acquisition { Acquisition }
+import ./assembly
+import ./recording { TubeRecording, event }
+import ./tube_list
+
+fn count_file(name: Str, base: Width, list: Str, window_size: WindowSize = 8192) -> Run {
+  buffer = EventBuffer.open_tubes(grants.readable("testdata/{name}"))
+  count(buffer, base, tube_list.parse(list), window_size)
+}
+
+fn count_events(events: [Event], list: Str, window_size: WindowSize) -> Run {
+  with Acquisition = TubeRecording { events } { count_file("empty.run", 1, list, window_size) }
+}
+
+test "the run is from the named tubes' first event to their last, whatever the window's size" {
+  run = count_file("tubes-small.run", 250, "0-2:0", each(1..16))
+  expect run.events == 11 and run.ladder.span == 2000
+  expect run.tubes[..3].map(tube => (tube.events(), tube.shortest else -1))
+    == [(5, 420), (5, 200), (1, -1)]
+  expect run.tubes[9].events() == 3 and run.tubes[9].dead_time is none
+}
+
+test "tubes and timestamps may reach the ends of their ranges" {
+  run = count_file("tubes-high.run", 1, "128-255:0")
+  expect run.events == 3 and run.ladder.span == (1 << 56) - 1
+}
+
+test "a run needs two gates of the named tubes' events, whatever else is in the file" {
+  expect count_file("tubes-small.run", 1001, "0-2:0") fails Unusable.too_short
+  expect count_file("tubes-small.run", 1, each("2:0", "5:0")) fails Unusable.too_short
+  expect count_file("empty.run", 1, "0:0") fails Unusable.too_short
+}
+
+test "a tube that's left out still has to be in order" {
+  expect count_file("tubes-order.run", 1, each("0-1:0", "5:0")) fails Unusable.out_of_order(5)
+}
+
+test "its disorder stops the count even if C overlooks it, inside a window or between two" {
+  sim.allow_panics(1)
+  window_size = each(1..=7)
+  EventBuffer.find_disorder.answer_next(none)
+  expect tasks.isolated(
+    () => count_file("tubes-order.run", 1, "0-1:0", window_size).events
+  ) fails tasks.StopReport { reason: :panic, .. }
+}
+
+test "a pause is found though a pulser fills it, and is placed among all the file's events" {
+  pause = try count_file("tubes-pause.run", 1_000_000, "0-1:0", each(1, 7, 300, 301, 8192)).pause
+  expect pause == Silence { length: 1_097_376_599_077, after: 300, left_out: 1 }
+}
+
+type Few = Int where 1 <= it <= 9
+
+test "any file gives the run of a plain model" (drawn: List<(u8, u8)>, size: Few) {
+  // Tubes 0 and 2 are named, and 1 and 3 aren't. The fixed events span two gates.
+  pairs = (drawn.map(((tube, time)) => (tube % 4, Int(time))) + [(0, 100), (2, 102)]).sorted_by(
+    pair => pair.1
+  )
+  run = count_events(pairs.map(((tube, time)) => event(tube, time)), "0:0,2:0", size)
+
+  plain = assembly.record(pairs.filter(pair => pair.0 % 2 == 0).map(pair => pair.1), 0, 1)
+  expect run.events == plain.events and run.ladder.span == plain.ladder.span
+  expect run.ladder.tallies.map(tally => tally.segments())
+    == plain.ladder.tallies.map(tally => tally.segments())
+
+  for number, tube in run.tubes {
+    own = pairs.filter(pair => pair.0 == number).map(pair => pair.1)
+    intervals = List.filled_by(max(own.size - 1, 0), at => gates.Time(own[at + 1] - own[at]))
+    expect tube.events() == own.size and tube.shortest == intervals.min()
+  }
+}
+
+// Stands in for a file that's too long to keep in testdata/, whose tubes take turns.
+type Turns { events: Size }
+
+Turns is Acquisition {
+  forward open, open_tubes, window
+
+  fn size(self, _buffer: EventBuffer) -> Size { @events }
+  fn find_disorder(self, _buffer: EventBuffer) -> Size? { none }
+  fn tube_window(
+    self,
+    _buffer: EventBuffer,
+    start: Size,
+    size: Size,
+    _earliest: Timestamp,
+  ) -> List<Event> {
+    List.filled_by(size, at => event(u8((start + at) % 4), 1000 * (start + at)))
+  }
+}
+
+test "a file of 16 MB is counted in 2 MB, so no copy of it is kept" {
+  events = tasks.isolated(limits: tasks.Limits { memory: 2 << 20 }, () => {
+    with Acquisition = Turns { events: 2_000_000 } {
+      count_file("empty.run", 1_000_000, "0-2:0").events
+    }
+  })
+
+  expect events == 1_500_000
+}
