@@ -4,6 +4,7 @@ import ./gates { Time, Width }
 import ./ladder { Ladder }
 import ./run { Run }
 import ./silence { Silences }
+import ./tube { Tube }
 
 // Rates are per second. Each neutron is detected, is captured or causes a fission that frees two.
 pub data Assembly { source: F64, detection: F64, capture: F64, fission: F64 }
@@ -51,4 +52,19 @@ pub fn record(arrivals: [Int], dead_time: Time, base: Width) -> Run {
   ladder.add(times)
   silences.add(times)
   Run { events: times.size, ladder, pause: silences.pause() }
+}
+
+// Returns the run that tubes with these dead times would record, if each neutron reaches any one.
+pub fn record_tubes(arrivals: [Int], dead_times: [Time], base: Width) -> Run {
+  var rng = random.new(arrivals.size), times = List<Int>()
+  var tubes = dead_times.map(length => Tube(length)), live_at = List.filled(dead_times.size, 0)
+  for arrival in arrivals {
+    number = rng.below(tubes.size)
+    if arrival < live_at[number] { continue }
+    times.push(arrival)
+    tubes[number].add(arrival)
+    live_at[number] = arrival + dead_times[number]
+  }
+
+  Run { ..record(times, 0, base), tubes }
 }

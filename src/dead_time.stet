@@ -1,26 +1,73 @@
-// Corrects the excess variance for the counts that a non-paralyzable detector loses.
+// Corrects the excess variance for the counts that a detector's non-paralyzable tubes lose.
 import ./gates { Time, Width, seconds }
+import ./run { Run }
 
 pub type DeadTime {
-  pub readonly length: Time,
+  pub readonly longest: Time,
   pub readonly lost: F64,  // The share of the time that the detector was dead.
+  damping: F64,            // What dead time scales the chains' excess by.
+  parts: List<Part>,
+}
+
+// A part of the detector that goes dead by itself: a named tube, or else the whole of it.
+data Part {
+  length: Time,
+  share: F64,  // Of the run's events.
+  lost: F64,   // The share of the time that this part was dead.
 }
 
 // Returns none if the detector couldn't have counted this fast. The rate is the measured one.
 pub fn DeadTime.at_rate(length: Time, rate: F64) -> DeadTime? {
   lost = rate * seconds(length)
-  if lost < 1.0 { DeadTime { length, lost } } else { none }
+  if not (lost < 1.0) { return none }
+
+  // A variance in the rate is scaled by the fourth power of the live share, and the mean by its
+  // first.
+  damping = (1.0 - lost).powi(3)
+  DeadTime { longest: length, lost, damping, parts: [Part { length, share: 1.0, lost }] }
+}
+
+// The lowest tube that couldn't have counted as fast as it did.
+pub data AlwaysDead { number: Size }
+
+pub fn DeadTime.of_tubes(run: Run) -> DeadTime {
+  var parts = List<Part>(), longest: Time = 0
+  for number, tube in run.tubes {
+    length = tube.dead_time else continue
+    lost = lost_by_tube(tube.events(), length, run)
+    if not (lost < 1.0) { fail AlwaysDead { number } }
+    parts.push(Part { length, share: F64(tube.events()) / F64(run.events), lost })
+    longest = max(longest, length)
+  }
+
+  // These are README.md's A and B.
+  live = parts.sum(part => part.share * (1.0 - part.lost))
+  arrivals = parts.sum(part => part.share / (1.0 - part.lost))
+
+  // This is 1 - 1 / B, in a form that can't be rounded below 0.
+  lost = parts.sum(part => part.share * part.lost / (1.0 - part.lost)) / arrivals
+  DeadTime { longest, lost, damping: live * live / arrivals, parts }
+}
+
+// The share of the time that a tube with this many of the run's events was dead, which is s R d.
+// It's one whole number over another, so that exactly 1 can't be rounded to just under it.
+pub fn lost_by_tube(events: Size, length: Time, run: Run) -> F64 {
+  dead = (i128(events) * (run.events - 1)).checked_mul(length) else return F64.infinity()
+  F64(dead) / F64(i128(run.events) * run.ladder.span)
 }
 
 // Dead time does two things. It spaces the events out, which lowers the variance even where there
-// are no chains. And it damps changes in the rate: their variance is scaled by the fourth power of
-// the live share and the mean by its first, so the chains' excess is scaled by its cube.
+// are no chains. And it damps changes in the rate, which are the chains' excess.
 pub fn DeadTime.corrected(self, measured: F64, width: Width) -> F64 {
-  (measured - @excess_without_chains(width)) / (1.0 - @lost).powi(3)
+  (measured - @excess_without_chains(width)) / @damping
 }
 
 // The excess that Poisson arrivals would show, which is negative.
 fn DeadTime.excess_without_chains(self, width: Width) -> F64 {
+  @parts.sum(part => part.share * part.excess_without_chains(width))
+}
+
+fn Part.excess_without_chains(self, width: Width) -> F64 {
   lost = @lost
   ratio = F64(@length) / F64(width)
 

@@ -1,5 +1,7 @@
-import ./assembly { Assembly, multiplying, record }
+import ./assembly { Assembly, multiplying, record, record_tubes }
 import ./curve { Point }
+import ./ladder { Ladder }
+import ./tube { Tube }
 
 fn curve_of(arrivals: [Int], length: Time, base: Width) -> List<Point> {
   run = record(arrivals, length, base)
@@ -67,6 +69,90 @@ test "the correction restores the curve of a perfect detector" {
   for level in 0..10 {
     truth = perfect[level].measured
     expect lossy[level].measured < truth - 0.1
+    expect lossy[level].corrected.is_near(truth, 0.01 + 0.02 * truth)
+  }
+}
+
+// Returns a run of this span whose tubes have these numbers of events and dead times.
+fn run_of(span: Time, given: [(Size, Time?)]) -> Run {
+  var tubes = List<Tube>(), events = 0
+  for (count, length) in given {
+    var tube = Tube(length)
+    for _ in 0..count { tube.add(0) }
+    tubes.push(tube)
+    if length is not none { events += count }
+  }
+
+  Run { events, ladder: Ladder(1, span), pause: none, tubes }
+}
+
+test "one tube is corrected like a whole detector" {
+  run = run_of(100_000, [(21, 1000)])
+  (tube, whole) = (DeadTime.of_tubes(run), try DeadTime.at_rate(1000, run.rate()))
+  width = each(600, 1000, 1001, 64_000)
+  expect tube.corrected(0.25, width).is_near(whole.corrected(0.25, width), 1e-12)
+  expect tube.lost.is_near(0.2, 1e-12) and tube.longest == 1000
+}
+
+test "several tubes' correction is as worked out by hand" {
+  // R is 1 per us. So s is 3/4 and 1/4, p is 3/10 and 1/2, A is 13/20 and B is 11/7.
+  dead_time = DeadTime.of_tubes(run_of(7000, [(6, 400), (9, none), (2, 2000), (0, 5000)]))
+  expect dead_time.lost.is_near(4.0 / 11.0, 1e-12) and dead_time.longest == 5000
+
+  // At 1 us, E is -0.51 + 0.12 * 0.645 for the first, and -0.25 for the other, whose gate is
+  // narrow.
+  expected = (0.1 + 0.75 * 0.4326 + 0.25 * 0.25) * (11.0 / 7.0) / (0.65 * 0.65)
+  expect dead_time.corrected(0.1, 1000).is_near(expected, 1e-12)
+}
+
+test "tubes with no dead time are never dead, however their shares are rounded" (counts: [u8; 7]) {
+  run = run_of(1000, counts.map(count => (Size(Int(count) + 1), some(Time(0)))))
+  expect DeadTime.of_tubes(run).lost.to_fixed(20) == F64(0).to_fixed(20)
+}
+
+test "a p of exactly 1 is refused, and the lowest such tube is named" (a: u8, b: u8, scale: u16) {
+  // Tube 2's p is 1 with this dead time, and a little less with any shorter one.
+  (own, others) = (Size(Int(a) + 1), Size(Int(b) + 1))
+  length = Time((own + others) * (Int(scale) + 1))
+  span = Time(own * (own + others - 1) * (Int(scale) + 1))
+  expect DeadTime.of_tubes(run_of(span, [(others, 0), (5, none), (own, length - 1)])) succeeds
+  expect DeadTime.of_tubes(run_of(span, [(others, 0), (5, none), (own, length)])) fails AlwaysDead {
+    number: 2,
+  }
+
+  expect DeadTime.of_tubes(run_of(span, [
+    (others, Int.max_value()),
+    (5, none),
+    (own, length),
+  ])) fails AlwaysDead { number: 0 }
+}
+
+test "a p too large to work out is refused too" {
+  run = Run { ..run_of(1000, []), events: 1 << 40 }
+  expect lost_by_tube(1 << 40, Int.max_value(), run) >= 1.0
+}
+
+fn tubes_curve_of(arrivals: [Int], dead_times: [Time], base: Width) -> List<Point> {
+  run = record_tubes(arrivals, dead_times, base)
+  curve.points(run.ladder, DeadTime.of_tubes(run))
+}
+
+test "events with no chains have no excess once unequal tubes are corrected" {
+  plain = Assembly { source: 250_000.0, detection: 1e6, capture: 0.0, fission: 0.0 }
+  points = tubes_curve_of(plain.arrivals(1.0, 1), [0, 1000, 4000, 8000], 250)
+  expect points[8].measured < -0.15
+  for point in points[..12] {
+    expect point.corrected.abs() < 4.0 * (2.0 / F64(point.gate_count)).sqrt()
+  }
+}
+
+test "the correction restores the curve of perfect tubes" {
+  arrivals = Assembly { ..multiplying, source: 20_000.0 }.arrivals(5.0, 1)
+  perfect = curve_of(arrivals, 0, 32_000)
+  lossy = tubes_curve_of(arrivals, [2000, 4000, 8000, 12_000], 32_000)
+  for level in 0..9 {
+    truth = perfect[level].measured
+    expect lossy[level].measured < truth - 0.08
     expect lossy[level].corrected.is_near(truth, 0.01 + 0.02 * truth)
   }
 }

@@ -84,7 +84,7 @@ fn analyze(buffer: EventBuffer, options: Options) -> u8 {
   // Each stage is given the user's options, and what the stage before it found.
   claim before run.count(read_from, base, _) { read_from == buffer and base == options.gate.ns }
   claim before curve.points(ladder, detector) {
-    detector.length == options.dead_time.ns and any run.count(_, _, _) returned made {
+    detector.longest == options.dead_time.ns and any run.count(_, _, _) returned made {
       identical(ladder, made.ladder)
         and DeadTime.at_rate(options.dead_time.ns, made.rate()) is some(at_own_rate)
         and identical(detector, at_own_rate)
@@ -124,8 +124,8 @@ fn analyze(buffer: EventBuffer, options: Options) -> u8 {
   points = curve.points(counted.ladder, dead_time)
   range = Range { from: options.fit_from.ns, to: options.fit_to.ns }
   summary = report.summary(counted, dead_time)
-  samples = fit.select(points, range, dead_time.length)
-  found = verdict.accepted_fit(counted, samples, dead_time.length) catch e {
+  samples = fit.select(points, range, dead_time.longest)
+  found = verdict.accepted_fit(counted, samples, dead_time.longest) catch e {
     // The curve is what shows which range to try next.
     io.write_stdout("{summary}\n{report.curve_table(points, none)}")
     return io.report(1, "feynman: no decay constant: {system.unquoted_line(report.reason(e))}")
