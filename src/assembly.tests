@@ -1,5 +1,6 @@
 // Simulates a subcritical assembly, neutron by neutron, for tests that need a known answer.
 import random
+import ./dead_time { DeadTime }
 import ./gates { Time, Width }
 import ./ladder { Ladder }
 import ./run { Run }
@@ -67,4 +68,9 @@ pub fn record_tubes(arrivals: [Int], dead_times: [Time], base: Width) -> Run {
   }
 
   Run { ..record(times, 0, base), tubes }
+}
+
+// The dead time of a detector that hardly ever counts.
+pub fn dead_for(length: Time) -> DeadTime {
+  DeadTime.at_rate(length, 0.0) else panic("it's never dead")
 }

@@ -7,7 +7,11 @@ pub type DeadTime {
   pub readonly lost: F64,  // The share of the time that the detector was dead.
   damping: F64,            // What dead time scales the chains' excess by.
   parts: List<Part>,
+  pub readonly pairs: List<Pairs>,  // One for each part. The rest are between parts.
 }
+
+// A share of the pairs of counts from one chain, which can't be closer than this dead time.
+pub data Pairs { weight: F64, dead_time: Time }
 
 // A part of the detector that goes dead by itself: a named tube, or else the whole of it.
 data Part {
@@ -24,7 +28,14 @@ pub fn DeadTime.at_rate(length: Time, rate: F64) -> DeadTime? {
   // A variance in the rate is scaled by the fourth power of the live share, and the mean by its
   // first.
   damping = (1.0 - lost).powi(3)
-  DeadTime { longest: length, lost, damping, parts: [Part { length, share: 1.0, lost }] }
+  parts: List<Part> = [Part { length, share: 1.0, lost }]
+  DeadTime {
+    longest: length,
+    lost,
+    damping,
+    parts,
+    pairs: [Pairs { weight: 1.0, dead_time: length }],
+  }
 }
 
 // The lowest tube that couldn't have counted as fast as it did.
@@ -46,8 +57,16 @@ pub fn DeadTime.of_tubes(run: Run) -> DeadTime {
 
   // This is 1 - 1 / B, in a form that can't be rounded below 0.
   lost = parts.sum(part => part.share * part.lost / (1.0 - part.lost)) / arrivals
-  DeadTime { longest, lost, damping: live * live / arrivals, parts }
+  pairs = parts.map(part => Pairs {
+    weight: (part.share * (1.0 - part.lost) / live).powi(2),
+    dead_time: part.length,
+  })
+
+  DeadTime { longest, lost, damping: live * live / arrivals, parts, pairs }
 }
+
+// The mean dead time between a pair of counts, in nanoseconds.
+pub fn DeadTime.mean(self) -> F64 { @pairs.sum(pairs => pairs.weight * F64(pairs.dead_time)) }
 
 // The share of the time that a tube with this many of the run's events was dead, which is s R d.
 // It's one whole number over another, so that exactly 1 can't be rounded to just under it.

@@ -1,6 +1,7 @@
 // Fits the prompt decay constant to a Feynman curve, by weighted least squares.
 import extra/dual { Dual, Elementary }
 import ./curve { Point, Spread }
+import ./dead_time { DeadTime }
 import ./gates { Time, Width, seconds }
 import ./jackknife
 
@@ -12,7 +13,7 @@ pub data Fit {
   decay_constant: Estimate,  // Alpha, per second.
   amplitude: Estimate,       // The excess that very wide gates tend to.
   widths: List<Width>,       // Those that were fitted.
-  dead_time: Time,
+  dead_time: DeadTime,
 }
 
 // How far a point is from the fitted curve, above or below, in its own errors.
@@ -75,11 +76,22 @@ pub fn select(points: [Point], range: Range, dead_time: Time) -> List<Sample> {
   })
 }
 
+// A tube's dead time only hides pairs of its own counts. Those from two tubes are all seen.
+fn shape<T: Elementary>(alpha: T, width: Width, dead_time: DeadTime) -> T {
+  between_tubes = 1.0 - dead_time.pairs.sum(pairs => pairs.weight)
+  var total = between_tubes * shape_beyond(alpha, width, 0)
+  for pairs in dead_time.pairs {
+    total += pairs.weight * shape_beyond(alpha, width, pairs.dead_time)
+  }
+
+  total
+}
+
 // With no dead time, this is Feynman's 1 - (1 - exp(-alpha T)) / (alpha T). That adds up the pairs
 // of counts from one chain, by how far apart they are. A detector never sees the pairs that are
 // closer than its dead time, and no correction can put them back without knowing alpha, so they're
 // left out of the sum here.
-fn shape<T: Elementary>(alpha: T, width: Width, dead_time: Time) -> T {
+fn shape_beyond<T: Elementary>(alpha: T, width: Width, dead_time: Time) -> T {
   live = seconds(width - dead_time)
   decays = live * alpha
   (live / seconds(width)) * (-seconds(dead_time) * alpha).exp() * ((-decays).expm1() / decays + 1.0)
@@ -87,15 +99,15 @@ fn shape<T: Elementary>(alpha: T, width: Width, dead_time: Time) -> T {
 
 // Fitting the logarithm of alpha keeps it positive, and makes the fit the same on any time scale.
 data Guess { log_alpha: F64, amplitude: F64 }
-data Problem { samples: [Sample], dead_time: Time }
+data Problem { samples: [Sample], dead_time: DeadTime }
 
 // How many standard errors from zero a value has to be. Nearer than that, noise often looks like a
 // bend in the curve, and the error stops being a fair guide.
 const significance = 4.0
 
-pub fn fit(samples: [Sample], dead_time: Time) -> Fit {
+pub fn fit(samples: [Sample], dead_time: DeadTime) -> Fit {
   proved require is_widening(samples)
-  require every sample in samples { sample.width > dead_time }
+  require every sample in samples { sample.width > dead_time.longest }
 
   // A decay constant is only reported if the data determine it.
   claim if succeeds {
@@ -111,7 +123,7 @@ pub fn fit(samples: [Sample], dead_time: Time) -> Fit {
     every sample in samples { not (sample.excess > 4.0 * sample.spread.error) }
   }
 
-  claim if succeeds { result.dead_time == dead_time }
+  claim if succeeds { identical(result.dead_time, dead_time) }
 
   // The curve that's reported is within five errors of every point that it was fitted to.
   claim if succeeds {

@@ -1,5 +1,6 @@
-import ./assembly { Assembly, multiplying, record }
-import ./dead_time { DeadTime }
+import ./assembly { Assembly, dead_for, multiplying, record, record_tubes }
+
+const never_dead = dead_for(0)
 
 fn feynman(alpha: F64, width: Width) -> F64 {
   decays = alpha * F64(width) * 1e-9
@@ -23,7 +24,7 @@ fn samples_of(arrivals: [Int], dead_time: Time, range: Range) -> List<Sample> {
 
 test "an exact curve gives back its parameters" {
   alpha = each(20.0, 500.0, 30_000.0, 400_000.0)
-  found = fit(exact_curve(width => 1.5 * feynman(alpha, width)), 0)
+  found = fit(exact_curve(width => 1.5 * feynman(alpha, width)), never_dead)
   expect found.decay_constant.value.is_near(alpha, 1e-7 * alpha)
   expect found.amplitude.value.is_near(1.5, 1e-7)
   expect found.excess_at(50_000).is_near(1.5 * feynman(alpha, 50_000), 1e-7)
@@ -48,7 +49,7 @@ fn seen_pairs(alpha: F64, width: Width, dead_time: Time) -> F64 {
 test "with dead time, a curve of the pairs that are seen gives back its parameters" {
   alpha = each(500.0, 30_000.0)
   dead_time = each(100, 2000, 8000)
-  found = fit(exact_curve(width => 1.5 * seen_pairs(alpha, width, dead_time)), dead_time)
+  found = fit(exact_curve(width => 1.5 * seen_pairs(alpha, width, dead_time)), dead_for(dead_time))
   expect found.decay_constant.value.is_near(alpha, 1e-7 * alpha)
   expect found.amplitude.value.is_near(1.5, 1e-7)
   expect found.excess_at(50_000).is_near(1.5 * seen_pairs(alpha, 50_000, dead_time), 1e-7)
@@ -59,33 +60,36 @@ test "Y_infinity includes the pairs that a simulated detector was too dead to se
   // that it does little else, and the fit comes out some 3% low.
   brief = Assembly { source: 400.0, detection: 25_000.0, capture: 1500.0, fission: 1500.0 }
   range = Range { from: 16_000, to: 2_000_000 }
-  found = fit(samples_of(brief.arrivals(600.0, 1), 8000, range), 8000)
+  found = fit(samples_of(brief.arrivals(600.0, 1), 8000, range), dead_for(8000))
   expect found.amplitude.value.is_near(brief.amplitude(), 0.08 * brief.amplitude())
 }
 
 test "a curve that says nothing about alpha isn't fitted" {
-  expect fit(exact_curve(_ => 1.0), 0) fails :undetermined
-  expect fit(exact_curve(width => F64(width) * 1e-6), 0) fails :undetermined
-  expect fit(exact_curve(width => -feynman(500.0, width)), 0) fails :no_excess
-  expect fit(exact_curve(width => feynman(500.0, width))[..2], 0) fails :too_few_widths
+  expect fit(exact_curve(_ => 1.0), never_dead) fails :undetermined
+  expect fit(exact_curve(width => F64(width) * 1e-6), never_dead) fails :undetermined
+  expect fit(exact_curve(width => -feynman(500.0, width)), never_dead) fails :no_excess
+  expect fit(exact_curve(width => feynman(500.0, width))[..2], never_dead) fails :too_few_widths
 }
 
 test "three widths are enough" {
-  found = fit(exact_curve(width => feynman(500.0, width))[7..], 0)
+  found = fit(exact_curve(width => feynman(500.0, width))[7..], never_dead)
   expect found.decay_constant.value.is_near(500.0, 1e-4)
 }
 
 test "the decay time has to be within a factor of 100 of the widths" {
   (inside, outside) = each((16e-6 / 95.0, 16e-6 / 105.0), (8.192e-3 * 95.0, 8.192e-3 * 105.0))
-  found = fit(exact_curve(width => feynman(1.0 / inside, width)), 0)
+  found = fit(exact_curve(width => feynman(1.0 / inside, width)), never_dead)
   expect (found.decay_constant.value * inside).is_near(1.0, 1e-5)
-  expect fit(exact_curve(width => feynman(1.0 / outside, width)), 0) fails :undetermined
+  expect fit(exact_curve(width => feynman(1.0 / outside, width)), never_dead) fails :undetermined
 }
 
 test "some point has to be more than four errors above zero" {
   one_error = 1e-4 / feynman(500.0, 8_192_000)  // At the widest point, which is the highest.
-  expect fit(exact_curve(width => 4.01 * one_error * feynman(500.0, width)), 0) succeeds
-  expect fit(exact_curve(width => 3.99 * one_error * feynman(500.0, width)), 0) fails :no_excess
+  expect fit(exact_curve(width => 4.01 * one_error * feynman(500.0, width)), never_dead) succeeds
+  expect fit(
+    exact_curve(width => 3.99 * one_error * feynman(500.0, width)),
+    never_dead,
+  ) fails :no_excess
 }
 
 // Returns a curve with an alpha of 500 and a Y_infinity of 2, whose errors are these shares of
@@ -105,16 +109,16 @@ fn uncertain_curve(alpha_share: F64, amplitude_share: F64) -> List<Sample> {
 }
 
 test "each error is the jackknife's, of that parameter alone" {
-  found = fit(uncertain_curve(0.01, 0.03), 0)
+  found = fit(uncertain_curve(0.01, 0.03), never_dead)
   expect found.decay_constant.error.is_near(5.0, 1e-4)
   expect found.amplitude.error.is_near(0.06, 1e-6)
 }
 
 test "alpha and Y_infinity each have to be more than four errors above zero" {
-  expect fit(uncertain_curve(1.0 / 4.05, 0.01), 0) succeeds
-  expect fit(uncertain_curve(1.0 / 3.95, 0.01), 0) fails :undetermined
-  expect fit(uncertain_curve(0.01, 1.0 / 4.05), 0) succeeds
-  expect fit(uncertain_curve(0.01, 1.0 / 3.95), 0) fails :undetermined
+  expect fit(uncertain_curve(1.0 / 4.05, 0.01), never_dead) succeeds
+  expect fit(uncertain_curve(1.0 / 3.95, 0.01), never_dead) fails :undetermined
+  expect fit(uncertain_curve(0.01, 1.0 / 4.05), never_dead) succeeds
+  expect fit(uncertain_curve(0.01, 1.0 / 3.95), never_dead) fails :undetermined
 }
 
 // Returns an exact curve with each point moved by a number of its errors.
@@ -130,7 +134,7 @@ fn moved_curve(offset: fn(Size) -> F64) -> List<Sample> {
 test "whatever the curve's shape, a fit is within five errors of every point" (offsets: [i8; 10]) {
   scale = each(0.05, 1.0, 100.0)
   samples = moved_curve(level => scale * F64(offsets[level]))
-  found = fit(samples, 0) catch _ {
+  found = fit(samples, never_dead) catch _ {
     // The best fit is no worse than the true curve, so this little noise can't excuse a refusal.
     expect offsets.sum(offset => (scale * F64(offset)).powi(2)) > 24.0
     return
@@ -149,7 +153,7 @@ test "no nearby curve fits better, when each miss is in its point's errors" (off
     samples[level].excess += F64(offsets[level]) / 100.0 * samples[level].spread.error
   }
 
-  found = fit(samples, 0)
+  found = fit(samples, never_dead)
   (alpha, amplitude) = (found.decay_constant.value, found.amplitude.value)
   nearby =
     chi_square_of(samples, alpha * each(0.9999, 1.0, 1.0001), amplitude * each(0.9999, 1.0, 1.0001))
@@ -166,7 +170,8 @@ test "one stray point is named, on either side of the curve" {
   stray = each(0..8)
   offset = each(-40.0, 40.0)
   samples = moved_curve(level => if level == stray { offset } else { 0.0 })
-  expect fit(samples, 0) fails :missed(Miss { width, .. }) and width == samples[stray].width
+  expect fit(samples, never_dead) fails :missed(Miss { width, .. })
+    and width == samples[stray].width
 }
 
 // Returns the worst miss of a curve that's zero everywhere, so that nothing is rounded.
@@ -181,7 +186,7 @@ fn worst_of(offsets: [F64]) -> Miss? {
     decay_constant: Estimate { value: 500.0, error: 1.0 },
     amplitude: Estimate { value: 0.0, error: 1.0 },
     widths: samples.map(sample => sample.width),
-    dead_time: 0,
+    dead_time: never_dead,
   }
 
   zero.worst_miss(samples)
@@ -200,14 +205,17 @@ test "the worst miss is the one that's named, or the narrowest of a tie" {
 test "any other reason for no decay constant comes before a miss" {
   expect fit(
     moved_curve(level => if level == 0 { 40.0 } else { 0.0 })[..2],
-    0,
+    never_dead,
   ) fails :too_few_widths
-  expect fit(exact_curve(width => if width == 64_000 { -1.0 } else { 0.0 }), 0) fails :no_excess
+  expect fit(
+    exact_curve(width => if width == 64_000 { -1.0 } else { 0.0 }),
+    never_dead,
+  ) fails :no_excess
 
   // The segments disagree so much about the widest point that alpha isn't four errors above zero.
   var samples = moved_curve(level => if level == 0 { 40.0 } else { 0.0 })
   samples[9].spread.replicates[0] += 10.0
-  expect fit(samples, 0) fails :undetermined
+  expect fit(samples, never_dead) fails :undetermined
 }
 
 test "the range includes its ends, but not widths that can't be used" {
@@ -223,12 +231,15 @@ test "the range includes its ends, but not widths that can't be used" {
 test "events with no chains have no decay constant" {
   plain = Assembly { source: 10_000.0, detection: 1e6, capture: 0.0, fission: 0.0 }
   samples = samples_of(plain.arrivals(1.0, each(0..20)), 2000, Range { from: 4000, to: 10_000_000 })
-  expect fit(samples, 2000) fails :no_excess
+  expect fit(samples, dead_for(2000)) fails :no_excess
 }
 
 test "noise isn't taken for a bend in a range far below the decay time" {
   arrivals = multiplying.arrivals(10.0, each(0..20))
-  expect fit(samples_of(arrivals, 0, Range { from: 4000, to: 300_000 }), 0) fails :undetermined
+  expect fit(
+    samples_of(arrivals, 0, Range { from: 4000, to: 300_000 }),
+    never_dead,
+  ) fails :undetermined
 }
 
 fn fit_runs(
@@ -240,7 +251,10 @@ fn fit_runs(
 ) -> List<Fit> {
   List.filled_by(
     runs,
-    seed => fit(samples_of(assembly.arrivals(duration, seed), dead_time, range), dead_time),
+    seed => fit(
+      samples_of(assembly.arrivals(duration, seed), dead_time, range),
+      dead_for(dead_time),
+    ),
   )
 }
 
@@ -301,4 +315,48 @@ test "at low rates too, the uncertainty matches the scatter, however narrow the 
 test "gates too narrow to have caught a pair don't dominate the fit" {
   fits = fit_runs(multiplying, 10.0, 0, Range { from: 1, to: 40_000_000 }, 1)
   expect pulls(fits, multiplying)[0].abs() < 3.0
+}
+
+test "with tubes, only the pairs within one tube are hidden, by its own dead time" {
+  arrivals = Assembly { ..multiplying, source: 20_000.0 }.arrivals(0.1, 1)
+  run = record_tubes(arrivals, [500, 8000, 3000], 1000)
+
+  // These are README.md's s (1 - p), whose sum is A.
+  live = run.tubes.map(tube => {
+    share = F64(tube.events()) / F64(run.events)
+    share * (1.0 - share * run.rate() * F64(tube.dead_time else 0) * 1e-9)
+  })
+
+  [a, b, c] = live.map(part => (part / live.sum()).powi(2)) else panic("there are three")
+  alpha = each(500.0, 30_000.0)
+  samples = exact_curve(width => {
+    within = a * seen_pairs(alpha, width, 500)
+      + b * seen_pairs(alpha, width, 8000)
+      + c * seen_pairs(alpha, width, 3000)
+    1.5 * (within + (1.0 - a - b - c) * seen_pairs(alpha, width, 0))
+  })
+
+  found = fit(samples, DeadTime.of_tubes(run))
+  expect found.decay_constant.value.is_near(alpha, 1e-7 * alpha)
+  expect found.amplitude.value.is_near(1.5, 1e-7)
+  expect found.dead_time.mean().is_near(500.0 * a + 8000.0 * b + 3000.0 * c, 1e-9)
+}
+
+test "with 15 unequal tubes, the uncertainty matches the scatter about the true decay constant" {
+  set_time_limit(120s)
+  dead_times = List.filled_by(15, number => Time(20_000 + 2000 * number))
+  fits = List.filled_by(100, seed => {
+    run = record_tubes(multiplying.arrivals(10.0, seed), dead_times, 100_000)
+    detector = DeadTime.of_tubes(run)
+    range = Range { from: 100_000, to: 40_000_000 }
+    fit(select(curve.points(run.ladder, detector), range, detector.longest), detector)
+  })
+
+  found = pulls(fits, multiplying)
+  expect (found.sum() / 100.0).abs() < 0.4
+  expect 0.8 < (found.sum(pull => pull * pull) / 100.0).sqrt() < 1.25
+
+  amplitudes = fits.map(one => one.amplitude)
+  expect (amplitudes.sum(one => one.value) / 100.0).is_near(multiplying.amplitude(), 0.12)
+  expect 0.8 < scatter_in_errors(amplitudes) < 1.25
 }

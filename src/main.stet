@@ -102,8 +102,8 @@ fn analyze(buffer: EventBuffer, options: Options) -> u8 {
     any run.count(_, _, _) returned made { identical(judged, made) }
   }
 
-  claim before fit.fit(samples, length) {
-    length == options.dead_time.ns
+  claim before fit.fit(samples, detector) {
+    (any curve.points(_, corrected_for) returned _ { identical(detector, corrected_for) })
       and any fit.select(_, _, _) returned chosen { identical(samples, chosen) }
   }
 
@@ -125,7 +125,7 @@ fn analyze(buffer: EventBuffer, options: Options) -> u8 {
   range = Range { from: options.fit_from.ns, to: options.fit_to.ns }
   summary = report.summary(counted, dead_time)
   samples = fit.select(points, range, dead_time.longest)
-  found = verdict.accepted_fit(counted, samples, dead_time.longest) catch e {
+  found = verdict.accepted_fit(counted, samples, dead_time) catch e {
     // The curve is what shows which range to try next.
     io.write_stdout("{summary}\n{report.curve_table(points, none)}")
     return io.report(1, "feynman: no decay constant: {system.unquoted_line(report.reason(e))}")

@@ -1,3 +1,5 @@
+import ./assembly { dead_for }
+
 test exact_decimal {
   1, 3                         => "0.001"
   1_500, 3                     => "1.5"
@@ -16,7 +18,7 @@ test "the decay constant is shown with its inverse, to the precision of their er
     decay_constant: Estimate { value: 512.345, error: 8.76 },
     amplitude: Estimate { value: 3.98765, error: 0.0432 },
     widths: [1500, 3000, 6000],
-    dead_time: 0,
+    dead_time: dead_for(0),
   }
 
   expect estimates(fit) == """

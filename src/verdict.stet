@@ -1,13 +1,13 @@
 // Decides whether a run has a decay constant that can be quoted.
+import ./dead_time { DeadTime }
 import ./fit { Fit, NoFit, Sample, is_widening }
-import ./gates { Time }
 import ./run { Run }
 import ./silence { Silence }
 
 // Only one reason is given, which is the first of these that applies.
 pub type Refusal = paused(Silence) | no_fit(NoFit) | starts_late | too_few_chains
 
-pub fn accepted_fit(run: Run, samples: [Sample], dead_time: Time) -> Fit {
+pub fn accepted_fit(run: Run, samples: [Sample], dead_time: DeadTime) -> Fit {
   proved require is_widening(samples)
 
   claim if succeeds {
@@ -43,12 +43,12 @@ pub fn accepted_fit(run: Run, samples: [Sample], dead_time: Time) -> Fit {
 
 // Whether a time is at most this many times the fitted 1 / alpha. It doesn't divide, so that a time
 // that's exactly at the limit isn't rounded past it.
-fn is_within(time: Time, decay_times: F64, found: Fit) -> Bool {
-  F64(time) * found.decay_constant.value <= decay_times * 1e9
+fn is_within(nanoseconds: F64, decay_times: F64, found: Fit) -> Bool {
+  nanoseconds * found.decay_constant.value <= decay_times * 1e9
 }
 
 // Later than this, the curve is so flat that noise can look like its bend.
-fn starts_early_enough(found: Fit) -> Bool { is_within(found.widths[0], 2.0, found) }
+fn starts_early_enough(found: Fit) -> Bool { is_within(F64(found.widths[0]), 2.0, found) }
 
 // A chain gives about 1 + Y_infinity events. With fewer chains than this, the errors are too small.
 fn has_enough_chains(found: Fit, events: Size) -> Bool {
@@ -56,4 +56,4 @@ fn has_enough_chains(found: Fit, events: Size) -> Bool {
 }
 
 // Whether the dead time is long enough that the correction's bias may exceed the errors.
-pub fn may_be_biased(found: Fit) -> Bool { not is_within(found.dead_time, 0.01, found) }
+pub fn may_be_biased(found: Fit) -> Bool { not is_within(found.dead_time.mean(), 0.01, found) }

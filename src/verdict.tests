@@ -1,3 +1,4 @@
+import ./assembly { dead_for }
 import ./fit { Estimate }
 
 // Returns a fit whose widths start at 8 us.
@@ -6,7 +7,7 @@ fn fit_of(alpha: F64, amplitude: F64) -> Fit {
     decay_constant: Estimate { value: alpha, error: alpha / 10.0 },
     amplitude: Estimate { value: amplitude, error: amplitude / 10.0 },
     widths: [8000, 16_000, 32_000],
-    dead_time: 0,
+    dead_time: dead_for(0),
   }
 }
 
@@ -23,7 +24,7 @@ test "exactly 150 times (1 + Y_infinity) events are enough, and no fewer" {
 }
 
 test "a dead time of exactly 1% of 1 / alpha needs no caution, and any more does" {
-  expect not may_be_biased(Fit { ..fit_of(500.0, 1.0), dead_time: 20_000 })
-  expect may_be_biased(Fit { ..fit_of(500.0, 1.0), dead_time: 20_001 })
-  expect may_be_biased(Fit { ..fit_of(500.000_000_001, 1.0), dead_time: 20_000 })
+  expect not may_be_biased(Fit { ..fit_of(500.0, 1.0), dead_time: dead_for(20_000) })
+  expect may_be_biased(Fit { ..fit_of(500.0, 1.0), dead_time: dead_for(20_001) })
+  expect may_be_biased(Fit { ..fit_of(500.000_000_001, 1.0), dead_time: dead_for(20_000) })
 }
