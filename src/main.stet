@@ -1,4 +1,4 @@
-// feynman RUN --gate TIME --dead-time TIME --fit-from TIME --fit-to TIME
+// feynman RUN --gate TIME (--dead-time TIME | --tubes LIST) --fit-from TIME --fit-to TIME
 //
 // Prints a run's Feynman variance-to-mean curve, and the prompt decay constant that fits it.
 import cli
@@ -9,25 +9,30 @@ import time { NanoDuration }
 import ./acquisition { EventBuffer }
 import ./curve
 import ./dead_time { DeadTime }
+import ./detector { Detector }
 import ./fit { Range }
 import ./report
 import ./run
 import ./silence { has_pause, is_longest }
+import ./tube_list
+import ./tube_run
 import ./verdict
 
 // Fits the prompt decay constant to a run's Feynman curve. Times have units: 250ns, 1.5us, 20ms.
 data Options {
-  run: cli.File,           // 64-bit little-endian timestamps, in nanoseconds
-  gate: Positive,          // the base gate width
-  dead_time: NotNegative,  // how long the detector is dead after each count, or 0
-  fit_from: Positive,      // the narrowest gate width to fit
-  fit_to: Positive,        // the widest gate width to fit
+  run: cli.File,            // 64-bit little-endian timestamps, in nanoseconds
+  gate: Positive,           // the base gate width
+  dead_time: NotNegative?,  // how long the detector is dead after each count, or 0
+  tubes: Text?,             // or else each tube's dead time, as in 0-13:4us,15:2.5us,20:0
+  fit_from: Positive,       // the narrowest gate width to fit
+  fit_to: Positive,         // the widest gate width to fit
 } where fit_from.ns <= fit_to.ns, "--fit-from is above --fit-to"
 
 Options is cli.Cli {
   run as "RUN",
   gate as "--gate TIME",
   dead_time as "--dead-time TIME",
+  tubes as "--tubes LIST",
   fit_from as "--fit-from TIME",
   fit_to as "--fit-to TIME"
 }
@@ -35,12 +40,23 @@ Options is cli.Cli {
 type Positive = NanoDuration where it.ns > 0, "must be at least 1ns"
 type NotNegative = NanoDuration where it.ns >= 0, "can't be negative"
 
+fn Options.detector(self) -> Detector {
+  match (@dead_time, @tubes) {
+    (some(length), none) => :whole(length.ns)
+    (none, some(list)) =>
+      :tubes(tube_list.parse(list) catch e { fail cli.invalid("feynman", "--tubes {e}") })
+    (none, none) => fail cli.invalid("feynman", "--tubes or --dead-time is needed")
+    (some(_), some(_)) => fail cli.invalid("feynman", "--tubes and --dead-time can't both be given")
+  }
+}
+
 // Only a small window of the run crosses over from C at a time, however long the run is.
 claim before EventBuffer.window(_, _, size, _) { size <= 8192 }
+claim before EventBuffer.tube_window(_, _, size, _) { size <= 8192 }
 
 // No decay constant is reported from a run with a pause, wherever it falls.
 claim before report.estimates(_) {
-  any run.count(_, _, _) returned made { not has_pause(made.ladder.times) }
+  any Detector.count(_, _, _) returned made { not has_pause(made.ladder.times) }
 }
 
 // Nor from a fit whose widths, in nanoseconds, are all more than twice its 1 / alpha.
@@ -50,12 +66,14 @@ claim before report.estimates(shown) {
 
 // Nor from one that rests on too few chains.
 claim before report.estimates(shown) {
-  any run.count(_, _, _) returned made { F64(made.events) >= 150.0 * (1.0 + shown.amplitude.value) }
+  any Detector.count(_, _, _) returned made {
+    F64(made.events) >= 150.0 * (1.0 + shown.amplitude.value)
+  }
 }
 
 // A run is refused for a pause only if it has one, and then always, with its longest silence named.
 claim before report.reason(refusal) {
-  any run.count(_, _, _) returned made {
+  any Detector.count(_, _, _) returned made {
     if refusal is :paused(named) {
       has_pause(made.ladder.times) and is_longest(named, made.ladder.times)
     } else {
@@ -65,7 +83,7 @@ claim before report.reason(refusal) {
 }
 
 // Returns the exit code.
-fn analyze(buffer: EventBuffer, options: Options) -> u8 {
+fn analyze(buffer: EventBuffer, options: Options, detector: Detector) -> u8 {
   // The only decay constant that's reported is one that passed the fit's checks.
   claim before report.estimates(shown) {
     any fit.fit(_, _) returned checked { identical(shown, checked) }
@@ -77,33 +95,46 @@ fn analyze(buffer: EventBuffer, options: Options) -> u8 {
   // It comes with a line on standard error just when the dead time is over 1% of 1 / alpha.
   claim if succeeds and result == 0 {
     every report.estimates(shown) returned _ {
-      (Log.line never called) == (F64(options.dead_time.ns) * shown.decay_constant.value <= 1e7)
+      mean = if detector is :whole(length) { F64(length) } else { shown.dead_time.mean() }
+      (Log.line never called) == (mean * shown.decay_constant.value <= 1e7)
     }
   }
 
   // Each stage is given the user's options, and what the stage before it found.
   claim before run.count(read_from, base, _) { read_from == buffer and base == options.gate.ns }
-  claim before curve.points(ladder, detector) {
-    detector.longest == options.dead_time.ns and any run.count(_, _, _) returned made {
+  claim before tube_run.count(read_from, base, list, _) {
+    read_from == buffer and base == options.gate.ns and detector == :tubes(list)
+  }
+
+  claim before curve.points(ladder, given) {
+    any Detector.count(_, _, _) returned made {
       identical(ladder, made.ladder)
-        and DeadTime.at_rate(options.dead_time.ns, made.rate()) is some(at_own_rate)
-        and identical(detector, at_own_rate)
+        and if detector is :whole(length) {
+          given.longest == length
+            and DeadTime.at_rate(length, made.rate()) is some(at_own_rate)
+            and identical(given, at_own_rate)
+        } else {
+          any DeadTime.of_tubes(counted) returned own {
+            identical(counted, made) and identical(given, own)
+          }
+        }
     }
   }
 
   claim before fit.select(offered, limits, length) {
     limits.from == options.fit_from.ns
       and limits.to == options.fit_to.ns
-      and length == options.dead_time.ns
-      and any curve.points(_, _) returned made { identical(offered, made) }
+      and any curve.points(_, corrected_for) returned made {
+        identical(offered, made) and length == corrected_for.longest
+      }
   }
 
   claim before verdict.accepted_fit(judged, _, _) {
-    any run.count(_, _, _) returned made { identical(judged, made) }
+    any Detector.count(_, _, _) returned made { identical(judged, made) }
   }
 
-  claim before fit.fit(samples, detector) {
-    (any curve.points(_, corrected_for) returned _ { identical(detector, corrected_for) })
+  claim before fit.fit(samples, given) {
+    (any curve.points(_, corrected_for) returned _ { identical(given, corrected_for) })
       and any fit.select(_, _, _) returned chosen { identical(samples, chosen) }
   }
 
@@ -114,13 +145,11 @@ fn analyze(buffer: EventBuffer, options: Options) -> u8 {
       }
   }
 
-  counted = run.count(buffer, options.gate.ns) catch e {
+  counted = detector.count(buffer, options.gate.ns) catch e {
     return io.report(2, "feynman: {options.run}: {e}")
   }
 
-  dead_time = DeadTime.at_rate(options.dead_time.ns, counted.rate())
-    else return io.report(2, "feynman: --dead-time must be less than the mean time between events")
-
+  dead_time = detector.dead_time(counted) catch e { return io.report(2, "feynman: {e}") }
   points = curve.points(counted.ladder, dead_time)
   range = Range { from: options.fit_from.ns, to: options.fit_to.ns }
   summary = report.summary(counted, dead_time)
@@ -141,9 +170,10 @@ fn analyze(buffer: EventBuffer, options: Options) -> u8 {
 
 fn main() -> u8 {
   options = cli.read<Options>("feynman") catch e { return cli.report(e) }
-  buffer = EventBuffer.open(grants.readable(options.run.path())) catch e {
+  detector = options.detector() catch e { return cli.report(e) }
+  buffer = detector.open(grants.readable(options.run.path())) catch e {
     return io.report(2, "feynman: {options.run}: {system.unquoted_line(e.message)}")
   }
 
-  analyze(buffer, options) catch e { io.report(3, "feynman: output was lost: {e}") }
+  analyze(buffer, options, detector) catch e { io.report(3, "feynman: output was lost: {e}") }
 }

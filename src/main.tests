@@ -1,5 +1,6 @@
 import system { FakeEnv, FakeLog, FakeStdout }
-import ./acquisition { Acquisition, Timestamp }
+import ./acquisition { Acquisition, Event, Timestamp }
+import ./recording { TubeRecording, event }
 
 with Env = FakeEnv.new(), Log = FakeLog.new(), Stdout, Console = FakeStdout.new()
 
@@ -244,4 +245,86 @@ test "lost output has its own exit code, with or without a fit" {
   Stdout.write_unbuffered.answer_next(:failed(:full))
   expect fit_between("sparse.run", "10ns", each("6us", "100us")) == 3
   expect Log.lines.any(line => line.contains("output was lost"))
+}
+
+// Analyzes the named tubes, and fits from the base gate.
+fn fit_tubes(run: Str, list: Str, from: Str, to: Str) -> u8 {
+  feynman("testdata/{run} --gate {from} --tubes {list} --fit-from {from} --fit-to {to}")
+}
+
+test "each tube that's named or in the file has a line, even without a decay constant" {
+  expect fit_tubes("tubes-small.run", "1-2:100ns,5:0,0:300ns", "250ns", "1000ns") == 1
+  expect Stdout.out == expected_output("tubes-small.txt")
+  expect Log.lines.any(line => line.contains("fewer than three usable"))
+}
+
+test "four tubes are fitted from twice the longest dead time, which alone brings no caution" {
+  expect fit_tubes("tubes-four.run", "0-2:40ns,3:0.6us", "1000ns", "64000ns") == 0
+  expect Stdout.out == expected_output("tubes-four.txt") and Log.lines.is_empty()
+}
+
+test "with two of the four, that dead time weighs enough for a caution" {
+  expect fit_tubes("tubes-four.run", "0:40ns,3:0.6us", "1000ns", "64000ns") == 0
+  expect Stdout.out == expected_output("tubes-two-of-four.txt") and Log.lines == [caution]
+}
+
+test "the longest named dead time limits the widths, even if its tube has no events" {
+  expect fit_tubes("tubes-four.run", "0-3:0,7:1001ns", "1000ns", "64000ns") == 0
+  expect Stdout.out.contains("Fitted to 5 widths, from 4 to 64 us") and Log.lines.is_empty()
+}
+
+test "a pause is numbered among all the file's events" {
+  expect fit_tubes("tubes-pause.run", "0-1:0", "1000000ns", "100000000ns") == 1
+  expect Stdout.out == expected_output("tubes-pause.txt")
+  expect Log.lines
+    == ["feynman: no decay constant: the run has a pause of 1097.376599077 s after event 301"]
+}
+
+table RefusedTubes | arguments: Str                           | message: Str {
+  neither          | "small.run"                              | "--tubes or --dead-time is needed"
+  both             | "small.run --tubes 0:0 --dead-time 0"    | "--tubes and --dead-time can't both be given"
+  empty            | "small.run --tubes="                     | "--tubes has to be a list"
+  malformed        | "small.run --tubes 0:4"                  | "--tubes has to be a list"
+  backward         | "small.run --tubes 2-1:0"                | "--tubes has a backward range"
+  too_high         | "small.run --tubes 0-256:0"              | "--tubes has a number over 255"
+  repeated         | "small.run --tubes 0-2:100ns,2:100ns"    | "--tubes names tube 2 twice"
+  out_of_order     | "order.run --tubes 0-1:0"                | "event 6 is earlier than the one before it"
+  no_events        | "small.run --tubes 5:0"                  | "doesn't span two gates"
+  always_dead      | "small.run --tubes 2:1s,1:440ns,0:439ns" | "the dead time of tube 1 must be less"
+}
+
+test "bad tubes are refused with the reason" {
+  refused = each(RefusedTubes.all)
+  expect feynman("testdata/tubes-{refused.arguments} --gate 250ns {any_range}") == 2
+  expect Stdout.out.is_empty() and Log.lines.any(line => line.contains(refused.message))
+}
+
+test "two of a tube's events at the same time are an interval of 0" {
+  with Acquisition = TubeRecording { events: [event(200, 5), event(200, 5), event(200, 9)] } {
+    expect fit_tubes("empty.run", "200:0", "1ns", "1s") == 1
+  }
+
+  expect Stdout.out.contains("Tube 200: 3 events, dead for 0.000%, shortest interval 0 us\n")
+}
+
+const four_run: [u8] = embed "../testdata/tubes-four.run"
+
+fn without_left_out(output: Str) -> List<Str> {
+  output.lines().filter(line => not line.ends_with(" events, left out"))
+}
+
+test "a tube that's left out changes only its own line" (added: List<(u8, u32)>) {
+  // The added events are before, among and after the file's, which are moved 1 s later.
+  own = four_run.chunks(8).map(bytes => (bytes.le64(0) else panic("it's whole")) + 1_000_000_000)
+  others = added
+    .filter(pair => pair.0 != 0 and pair.0 != 3)
+    .map(((tube, time)) => event(tube, 40 * Int(time)))
+  events = (own + others).sorted_by(one => acquisition.time_of(one))
+  with Acquisition = TubeRecording { events } {
+    expect fit_tubes("empty.run", "0:40ns,3:0.6us", "1000ns", "64000ns") == 0
+  }
+
+  expect without_left_out(Stdout.out.utf8_lossy())
+    == without_left_out(expected_output("tubes-two-of-four.txt"))
+  expect Log.lines == [caution]
 }

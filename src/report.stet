@@ -1,16 +1,37 @@
 // Writes the results for a person to read.
 import unicode { Align }
 import ./curve { Point }
-import ./dead_time { DeadTime }
+import ./dead_time { DeadTime, lost_by_tube }
 import ./fit { Estimate, Fit, NoFit }
 import ./run { Run }
+import ./tube { Tube }
 import ./verdict { Refusal }
 
 pub fn summary(run: Run, dead_time: DeadTime) -> Text {
   span = exact_decimal(run.ladder.span, 9)
   "{run.events} events in {span} s, at {significant(run.rate(), 6)} per s\n"
-    + "The detector was dead for {(100.0 * dead_time.lost).to_fixed(3)}% of the time\n"
+    + "The detector was dead for {percent(dead_time.lost)} of the time\n"
+    + tube_lines(run)
 }
+
+fn tube_lines(run: Run) -> Text {
+  var lines = ""
+  for number, tube in run.tubes {
+    if tube.dead_time is none and tube.events() == 0 { continue }
+    lines.add("Tube {number}: {tube.events()} events, {tube_details(tube, run)}\n")
+  }
+
+  lines
+}
+
+fn tube_details(tube: Tube, run: Run) -> Text {
+  length = tube.dead_time else return "left out"
+  dead = "dead for {percent(lost_by_tube(tube.events(), length, run))}"
+  shortest = tube.shortest else return dead
+  "{dead}, shortest interval {exact_decimal(shortest, 3)} us"
+}
+
+fn percent(share: F64) -> Text { "{(100.0 * share).to_fixed(3)}%" }
 
 pub fn estimates(fit: Fit) -> Text {
   alpha = fit.decay_constant

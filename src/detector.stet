@@ -1,0 +1,44 @@
+// The two kinds of detector, and the steps of the analysis that differ between them.
+import grants
+import ./acquisition { EventBuffer }
+import ./dead_time { DeadTime }
+import ./gates { Time, Width }
+import ./run { Run }
+import ./tube_list { TubeList }
+import ./tube_run
+
+pub type Detector = whole(dead_time: Time) | tubes(TubeList)
+
+pub fn Detector.open(self, file: grants.Readable) -> EventBuffer {
+  match self {
+    :whole(_) => EventBuffer.open(file)
+    :tubes(_) => EventBuffer.open_tubes(file)
+  }
+}
+
+pub fn Detector.count(self, buffer: EventBuffer, base: Width) -> Run {
+  match self {
+    :whole(_) => run.count(buffer, base)
+    :tubes(list) => tube_run.count(buffer, base, list)
+  }
+}
+
+// What couldn't have counted as fast as it did.
+pub type TooSlow = detector | tube(number: Size)
+
+pub TooSlow is Shown {
+  fn text(self) -> LogLine {
+    match self {
+      :detector => "--dead-time must be less than the mean time between events"
+      :tube(number) =>
+        "the dead time of tube {number} must be less than the mean time between its events"
+    }
+  }
+}
+
+pub fn Detector.dead_time(self, counted: Run) -> DeadTime {
+  match self {
+    :whole(length) => DeadTime.at_rate(length, counted.rate()) else fail TooSlow.detector
+    :tubes(_) => DeadTime.of_tubes(counted) catch e { fail TooSlow.tube(e.number) }
+  }
+}
