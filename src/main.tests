@@ -328,3 +328,43 @@ test "a tube that's left out changes only its own line" (added: List<(u8, u32)>)
     == without_left_out(expected_output("tubes-two-of-four.txt"))
   expect Log.lines == [caution]
 }
+
+test "the lowest tube that falls silent is named, ahead of a range with too few widths" {
+  expect fit_tubes("tubes-trip.run", "0-2:0,4:0", "2000ns", each("64000ns", "2000ns")) == 1
+  expect Stdout.out == expected_output("tubes-trip.txt")
+  expect Log.lines == ["feynman: no decay constant: tube 2 is silent for 51.544600063 s"]
+}
+
+test "tubes that fall silent can be left out" {
+  expect fit_tubes("tubes-trip.run", "0-1:0", "2000ns", "64000ns") == 0 and Log.lines.is_empty()
+  expect Stdout.out == expected_output("tubes-trip-left-out.txt")
+}
+
+test "a tube's silence is found wherever it falls, and a nanosecond less is allowed" (clock: u32) {
+  // Tube 9 spans 4 s, and tube 7 has 401 events. So the limit on its silences is 2 s.
+  before = each(0, 1, 200, 400, 401)
+  extra = each(0, 1)
+  steady = List.filled_by(1001, at => event(9, clock + 4_000_000 * at))
+  tripped = List.filled_by(401, at => {
+    shift = if at < before { 0 } else { 1_996_000_000 + extra }
+    event(
+      7,
+      clock + 4_000_000 * (at + 1) + shift + if before == 401 { 396_000_000 - extra } else { 0 },
+    )
+  })
+
+  // The run's ends are the named tubes', and not this one's.
+  left_out = [event(3, 0), event(3, clock + 9_000_000_000)]
+  events = (steady + tripped + left_out).sorted_by(one => acquisition.time_of(one))
+  with Acquisition = TubeRecording { events } {
+    expect fit_tubes("empty.run", "7:0,9:0", "1ms", "1ms") == 1
+  }
+
+  reason = if extra == 0 {
+    "the fitting range has fewer than three usable gate widths"
+  } else {
+    "tube 7 is silent for 2.000000001 s"
+  }
+
+  expect Log.lines == ["feynman: no decay constant: " + reason]
+}

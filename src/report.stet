@@ -54,6 +54,7 @@ pub fn reason(refusal: Refusal) -> Text {
   match refusal {
     :paused(pause) => "the run has a pause of {exact_decimal(pause.length, 9)} s "
       + "after event {pause.after + pause.left_out}"
+    :silent(tube) => "tube {tube.number} is silent for {exact_decimal(tube.silence, 9)} s"
     :no_fit(no_fit) => no_fit_reason(no_fit)
     :starts_late =>
       "the narrowest fitted width is more than twice 1 / alpha, " + "so start the range lower"

@@ -3,13 +3,14 @@ import ./acquisition { EventBuffer, Timestamp, serves }
 import ./gates { Time, Width }
 import ./ladder { Ladder }
 import ./silence { Silence, Silences, has_pause, is_longest }
-import ./tube { Tube }
+import ./tube { SilentTube, Tube }
 
 pub data Run {
   events: Size,
   ladder: Ladder,
   pause: Silence?,
   tubes: List<Tube> = [],  // Indexed by number, or empty if the file doesn't have tubes.
+  silent_tube: SilentTube? = none,
 }
 
 // The measured count rate per second. The first and last events bound the span, so it holds one

@@ -27,9 +27,9 @@ pub spec fn is_longest(silence: Silence, times: [Time]) -> Bool {
 pub type Silences {
   pub readonly times: ProofOnly<List<Time>> = proof_only([]),  // Every event that was added.
   pub readonly events: Size = 0,
-  first: Time = 0,
+  pub readonly first: Time = 0,
   pub readonly latest: Time = 0,
-  longest: Silence? = none,
+  pub readonly longest: Silence? = none,
 }
   claim @events == @times.size
   claim if @events > 0 { @first == @times[0] and @latest == @times[@events - 1] }
@@ -60,12 +60,16 @@ pub fn Silences.add_event(edit self, time: Time) {
 
 const max_means = 200
 
+// Whether a silence is too long to be chance, among this many events in this span.
+pub fn is_too_long(length: Time, events: Size, span: Int) -> Bool {
+  i128(length) * (events - 1) > i128(span) * max_means
+}
+
 // Returns the longest silence, if it's a pause.
 pub fn Silences.pause(self) -> Silence? {
   claim (result is not none) == has_pause(@times)
   claim if result is some(pause) { is_longest(pause, @times) }
 
   longest = try @longest
-  span = @latest - @first
-  if i128(longest.length) * (@events - 1) > i128(span) * max_means { longest } else { none }
+  if is_too_long(longest.length, @events, @latest - @first) { longest } else { none }
 }

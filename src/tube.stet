@@ -1,7 +1,7 @@
 // What's kept of one tube's own events.
 import ./acquisition { Timestamp }
 import ./gates { Time }
-import ./silence { Silences }
+import ./silence { Silences, is_too_long }
 
 pub type Tube {
   pub readonly dead_time: Time?,  // It has none if it's left out.
@@ -20,4 +20,23 @@ pub fn Tube.add(edit self, time: Timestamp) {
   }
 
   @silences.add_event(time)
+}
+
+pub data SilentTube { number: Size, silence: Time }
+
+// Returns the lowest named tube that falls silent, in a run from `start` to `end`.
+pub fn find_silent(tubes: [Tube], start: Timestamp, end: Timestamp) -> SilentTube? {
+  for number, tube in tubes {
+    if tube.dead_time is none { continue }
+    silence = tube.longest_silence(start, end)
+    if is_too_long(silence, tube.events(), end - start) { return SilentTube { number, silence } }
+  }
+
+  none
+}
+
+// The times before its first event and after its last are silences too.
+fn Tube.longest_silence(self, start: Timestamp, end: Timestamp) -> Time {
+  if @events() == 0 { return end - start }
+  max(@silences.longest?.length else 0, max(@silences.first - start, end - @silences.latest))
 }

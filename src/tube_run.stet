@@ -4,7 +4,7 @@ import ./gates { Width }
 import ./ladder { Ladder }
 import ./run { Run, Unusable, WindowSize, since }
 import ./silence { Silence, Silences }
-import ./tube { Tube }
+import ./tube { Tube, find_silent }
 import ./tube_list { TubeList }
 
 pub fn count(
@@ -49,7 +49,13 @@ pub fn count(
     found.left_out = position + 1 - found.after
   }
 
-  Run { events: silences.events, ladder, pause, tubes }
+  Run {
+    events: silences.events,
+    ladder,
+    pause,
+    tubes,
+    silent_tube: find_silent(tubes, first, last),
+  }
 }
 
 fn named_times(window: [Event], list: TubeList) -> List<Timestamp> {

@@ -3,9 +3,15 @@ import ./dead_time { DeadTime }
 import ./fit { Fit, NoFit, Sample, is_widening }
 import ./run { Run }
 import ./silence { Silence }
+import ./tube { SilentTube }
 
 // Only one reason is given, which is the first of these that applies.
-pub type Refusal = paused(Silence) | no_fit(NoFit) | starts_late | too_few_chains
+pub type Refusal =
+  | paused(Silence)
+  | silent(SilentTube)
+  | no_fit(NoFit)
+  | starts_late
+  | too_few_chains
 
 pub fn accepted_fit(run: Run, samples: [Sample], dead_time: DeadTime) -> Fit {
   proved require is_widening(samples)
@@ -23,8 +29,14 @@ pub fn accepted_fit(run: Run, samples: [Sample], dead_time: DeadTime) -> Fit {
   claim (fails :paused(_)) == (run.pause is not none)
   claim if fails :paused(named) { run.pause == named }
 
+  // Only a pause comes before a tube that falls silent.
+  claim (fails :silent(_)) == (run.pause is none and run.silent_tube is not none)
+  claim if fails :silent(named) { run.silent_tube == named }
+
   // The fit's own reasons come next.
-  claim if run.pause is none { fit.fit called and (fails :no_fit(_)) == (fit.fit failed _) }
+  claim if run.pause is none and run.silent_tube is none {
+    fit.fit called and (fails :no_fit(_)) == (fit.fit failed _)
+  }
 
   // A fit that passed those is refused if it's past a limit, and only then.
   claim every fit.fit(_, _) returned found {
@@ -35,6 +47,7 @@ pub fn accepted_fit(run: Run, samples: [Sample], dead_time: DeadTime) -> Fit {
   }
 
   if run.pause is some(pause) { fail Refusal.paused(pause) }
+  if run.silent_tube is some(tube) { fail Refusal.silent(tube) }
   found = fit.fit(samples, dead_time) catch e { fail Refusal.no_fit(e) }
   if not starts_early_enough(found) { fail Refusal.starts_late }
   if not has_enough_chains(found, run.events) { fail Refusal.too_few_chains }

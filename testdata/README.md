@@ -25,6 +25,7 @@ These have tubes, and an event is written here as tube@time.
 | tubes-small.run | 9@0, 1@100, 0@100, 1@300, 0@520, 9@600, 2@800, 0@1100, 1@1100, 1@1300, 0@1600, 1@1900, 0@2100, 9@2600 |
 | tubes-order.run | The same, with 9@370 in place of 9@600 |
 | tubes-four.run | 1,987 events of tubes 0 to 3 in 135 s, and a pulser on tube 100 |
+| tubes-trip.run | 2,340 events of tubes 0, 1, 2 and 4 in 135 s, of which 2 and 4 fall silent |
 | tubes-pause.run | 600 events of tubes 0 and 1, with a pause that a pulser on tube 100 runs through |
 
 expected/ has what the program should print for the cases in src/main.tests.
