@@ -52,7 +52,7 @@ pub fn record(arrivals: [Int], dead_time: Time, base: Width) -> Run {
   var ladder = Ladder(base, times[times.size - 1]), silences = Silences()
   ladder.add(times)
   silences.add(times)
-  Run { events: times.size, ladder, pause: silences.pause() }
+  Run { start: arrivals[0], events: times.size, ladder, pause: silences.pause() }
 }
 
 // Returns the run that tubes with these dead times would record, if each neutron reaches any one.

@@ -4,6 +4,7 @@ import ./run { Run }
 
 pub type DeadTime {
   pub readonly longest: Time,
+  pub readonly mean: F64,  // Over the pairs of counts from one chain, in nanoseconds.
   pub readonly lost: F64,  // The share of the time that the detector was dead.
   damping: F64,            // What dead time scales the chains' excess by.
   parts: List<Part>,
@@ -31,6 +32,7 @@ pub fn DeadTime.at_rate(length: Time, rate: F64) -> DeadTime? {
   parts: List<Part> = [Part { length, share: 1.0, lost }]
   DeadTime {
     longest: length,
+    mean: F64(length),
     lost,
     damping,
     parts,
@@ -62,11 +64,9 @@ pub fn DeadTime.of_tubes(run: Run) -> DeadTime {
     dead_time: part.length,
   })
 
-  DeadTime { longest, lost, damping: live * live / arrivals, parts, pairs }
+  mean = pairs.sum(own => own.weight * F64(own.dead_time))
+  DeadTime { longest, mean, lost, damping: live * live / arrivals, parts, pairs }
 }
-
-// The mean dead time between a pair of counts, in nanoseconds.
-pub fn DeadTime.mean(self) -> F64 { @pairs.sum(pairs => pairs.weight * F64(pairs.dead_time)) }
 
 // The share of the time that a tube with this many of the run's events was dead, which is s R d.
 // It's one whole number over another, so that exactly 1 can't be rounded to just under it.

@@ -339,7 +339,7 @@ test "with tubes, only the pairs within one tube are hidden, by its own dead tim
   found = fit(samples, DeadTime.of_tubes(run))
   expect found.decay_constant.value.is_near(alpha, 1e-7 * alpha)
   expect found.amplitude.value.is_near(1.5, 1e-7)
-  expect found.dead_time.mean().is_near(500.0 * a + 8000.0 * b + 3000.0 * c, 1e-9)
+  expect found.dead_time.mean.is_near(500.0 * a + 8000.0 * b + 3000.0 * c, 1e-9)
 }
 
 test "with 15 unequal tubes, the uncertainty matches the scatter about the true decay constant" {

@@ -59,6 +59,11 @@ claim before report.estimates(_) {
   any Detector.count(_, _, _) returned made { not has_pause(made.ladder.times) }
 }
 
+// Nor if a named tube falls silent.
+claim before report.estimates(_) {
+  any Detector.count(_, _, _) returned made { not made.has_silent_tube() }
+}
+
 // Nor from a fit whose widths, in nanoseconds, are all more than twice its 1 / alpha.
 claim before report.estimates(shown) {
   any width in shown.widths { F64(width) * shown.decay_constant.value <= 2e9 }
@@ -82,6 +87,17 @@ claim before report.reason(refusal) {
   }
 }
 
+// Otherwise it's refused for the lowest named tube that falls silent, if there is one.
+claim before report.reason(refusal) {
+  any Detector.count(_, _, _) returned made {
+    if refusal is :silent(named) {
+      made.is_first_silent(named)
+    } else {
+      refusal is :paused(_) or not made.has_silent_tube()
+    }
+  }
+}
+
 // Returns the exit code.
 fn analyze(buffer: EventBuffer, options: Options, detector: Detector) -> u8 {
   // The only decay constant that's reported is one that passed the fit's checks.
@@ -95,7 +111,7 @@ fn analyze(buffer: EventBuffer, options: Options, detector: Detector) -> u8 {
   // It comes with a line on standard error just when the dead time is over 1% of 1 / alpha.
   claim if succeeds and result == 0 {
     every report.estimates(shown) returned _ {
-      mean = if detector is :whole(length) { F64(length) } else { shown.dead_time.mean() }
+      mean = if detector is :whole(length) { F64(length) } else { shown.dead_time.mean }
       (Log.line never called) == (mean * shown.decay_constant.value <= 1e7)
     }
   }

@@ -3,19 +3,43 @@ import ./acquisition { EventBuffer, Timestamp, serves }
 import ./gates { Time, Width }
 import ./ladder { Ladder }
 import ./silence { Silence, Silences, has_pause, is_longest }
-import ./tube { SilentTube, Tube }
+import ./tube { SilentTube, Tube, falls_silent, find_silent, is_longest_silence }
 
 pub data Run {
+  start: Timestamp,
   events: Size,
   ladder: Ladder,
   pause: Silence?,
   tubes: List<Tube> = [],  // Indexed by number, or empty if the file doesn't have tubes.
-  silent_tube: SilentTube? = none,
 }
 
 // The measured count rate per second. The first and last events bound the span, so it holds one
 // fewer interval than there are events.
 pub fn Run.rate(self) -> F64 { F64(@events - 1) / gates.seconds(@ladder.span) }
+
+// Returns the lowest named tube that falls silent.
+pub fn Run.silent_tube(self) -> SilentTube? {
+  claim if result is some(found) { @is_first_silent(found) } else { not @has_silent_tube() }
+
+  find_silent(@tubes, @start, @start + @ladder.span)
+}
+
+// Whether the tube is named, and falls silent in this run.
+spec fn Run.is_silent(self, tube: Tube) -> Bool {
+  tube.dead_time is not none and falls_silent(tube.silences.times, @start, @start + @ladder.span)
+}
+
+pub spec fn Run.has_silent_tube(self) -> Bool {
+  any tube in @tubes { @is_silent(tube) }
+}
+
+// Whether this is the lowest such tube, with its longest silence.
+pub spec fn Run.is_first_silent(self, found: SilentTube) -> Bool {
+  @tubes.get(found.number) is some(tube)
+    and @is_silent(tube)
+    and is_longest_silence(found.silence, tube.silences.times, @start, @start + @ladder.span)
+    and every lower in 0..found.number { not @is_silent(@tubes[lower]) }
+}
 
 pub type Unusable = out_of_order(position: Size) | too_short
 
@@ -92,7 +116,7 @@ pub fn count(buffer: EventBuffer, base: Width, window_size: WindowSize = 8192) -
     start += size
   }
 
-  Run { events, ladder, pause: silences.pause() }
+  Run { start: first, events, ladder, pause: silences.pause() }
 }
 
 pub fn since(first: Timestamp, window: [Timestamp]) -> List<Time> {

@@ -24,8 +24,39 @@ pub fn Tube.add(edit self, time: Timestamp) {
 
 pub data SilentTube { number: Size, silence: Time }
 
+// A tube's silences are the times between successive items of this list.
+spec fn bounded(times: [Time], start: Int, end: Int) -> [Int] { [start] + times + [end] }
+
+// Whether some silence of a tube, times its number of events less one, is more than 200 times the
+// span of a run from `start` to `end`.
+pub spec fn falls_silent(times: [Time], start: Int, end: Int) -> Bool {
+  edges = bounded(times, start, end)
+  any i in 1..edges.size {
+    (edges[i] - edges[i - 1]) * (times.size - 1) > 200 * (end - start)
+  }
+}
+
+pub spec fn is_longest_silence(length: Int, times: [Time], start: Int, end: Int) -> Bool {
+  edges = bounded(times, start, end)
+  (any i in 1..edges.size { edges[i] - edges[i - 1] == length })
+    and every i in 1..edges.size { edges[i] - edges[i - 1] <= length }
+}
+
 // Returns the lowest named tube that falls silent, in a run from `start` to `end`.
 pub fn find_silent(tubes: [Tube], start: Timestamp, end: Timestamp) -> SilentTube? {
+  claim every number, tube in tubes {
+    if tube.dead_time is not none and falls_silent(tube.silences.times, start, end) {
+      result is some(found) and found.number <= number
+    }
+  }
+
+  claim if result is some(found) {
+    tubes.get(found.number) is some(tube)
+      and tube.dead_time is not none
+      and falls_silent(tube.silences.times, start, end)
+      and is_longest_silence(found.silence, tube.silences.times, start, end)
+  }
+
   for number, tube in tubes {
     if tube.dead_time is none { continue }
     silence = tube.longest_silence(start, end)
@@ -37,6 +68,9 @@ pub fn find_silent(tubes: [Tube], start: Timestamp, end: Timestamp) -> SilentTub
 
 // The times before its first event and after its last are silences too.
 fn Tube.longest_silence(self, start: Timestamp, end: Timestamp) -> Time {
+  claim is_longest_silence(result, @silences.times, start, end)
+
   if @events() == 0 { return end - start }
-  max(@silences.longest?.length else 0, max(@silences.first - start, end - @silences.latest))
+  at_ends = max(@silences.first - start, end - @silences.latest)
+  if @silences.longest is some(between) { max(between.length, at_ends) } else { at_ends }
 }

@@ -4,6 +4,7 @@ import tasks
 import ./acquisition { Acquisition }
 import ./assembly
 import ./recording { TubeRecording, event }
+import ./silence { Silence }
 import ./tube_list
 
 fn count_file(name: Str, base: Width, list: Str, window_size: WindowSize = 8192) -> Run {

@@ -30,11 +30,11 @@ pub fn accepted_fit(run: Run, samples: [Sample], dead_time: DeadTime) -> Fit {
   claim if fails :paused(named) { run.pause == named }
 
   // Only a pause comes before a tube that falls silent.
-  claim (fails :silent(_)) == (run.pause is none and run.silent_tube is not none)
-  claim if fails :silent(named) { run.silent_tube == named }
+  claim (fails :silent(_)) == (run.pause is none and run.has_silent_tube())
+  claim if fails :silent(named) { run.is_first_silent(named) }
 
   // The fit's own reasons come next.
-  claim if run.pause is none and run.silent_tube is none {
+  claim if run.pause is none and not run.has_silent_tube() {
     fit.fit called and (fails :no_fit(_)) == (fit.fit failed _)
   }
 
@@ -47,7 +47,7 @@ pub fn accepted_fit(run: Run, samples: [Sample], dead_time: DeadTime) -> Fit {
   }
 
   if run.pause is some(pause) { fail Refusal.paused(pause) }
-  if run.silent_tube is some(tube) { fail Refusal.silent(tube) }
+  if run.silent_tube() is some(tube) { fail Refusal.silent(tube) }
   found = fit.fit(samples, dead_time) catch e { fail Refusal.no_fit(e) }
   if not starts_early_enough(found) { fail Refusal.starts_late }
   if not has_enough_chains(found, run.events) { fail Refusal.too_few_chains }
@@ -69,4 +69,4 @@ fn has_enough_chains(found: Fit, events: Size) -> Bool {
 }
 
 // Whether the dead time is long enough that the correction's bias may exceed the errors.
-pub fn may_be_biased(found: Fit) -> Bool { not is_within(found.dead_time.mean(), 0.01, found) }
+pub fn may_be_biased(found: Fit) -> Bool { not is_within(found.dead_time.mean, 0.01, found) }
