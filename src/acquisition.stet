@@ -47,3 +47,11 @@ pub spec fn serves(buffer: EventBuffer, timestamps: [Timestamp]) -> Bool {
       }
     }
 }
+
+// The same, for a buffer of several tubes' events.
+pub spec fn serves_tubes(buffer: EventBuffer, events: [Event]) -> Bool {
+  (every EventBuffer.size(asked) returned size { asked != buffer or size == events.size })
+    and every EventBuffer.tube_window(asked, start, size, _) returned window {
+      if asked == buffer and start + size <= events.size { window == events[start..start + size] }
+    }
+}

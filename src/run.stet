@@ -52,12 +52,12 @@ pub Unusable is Shown {
   }
 }
 
-spec fn span_of(timestamps: [Timestamp]) -> Int {
+pub spec fn span_of(timestamps: [Timestamp]) -> Int {
   (timestamps.last() else 0) - (timestamps.first() else 0)
 }
 
 // Whether the run has exactly these events, each timed from the first.
-spec fn is_run_of(run: Run, timestamps: [Timestamp]) -> Bool {
+pub spec fn is_run_of(run: Run, timestamps: [Timestamp]) -> Bool {
   run.ladder.span == span_of(timestamps)
     and run.ladder.times.size == timestamps.size
     and every i, time in run.ladder.times { time == timestamps[i] - timestamps[0] }

@@ -8,12 +8,24 @@ pub type Tube {
   pub readonly silences: Silences = Silences(),
   pub readonly shortest: Time? = none,  // Of the intervals between its events.
 }
+  claim if @shortest is some(length) {
+    is_shortest(length, @silences.times)
+  } else {
+    @silences.times.size < 2
+  }
+
+spec fn is_shortest(length: Int, times: [Time]) -> Bool {
+  (any i in 1..times.size { times[i] - times[i - 1] == length })
+    and every i in 1..times.size { times[i] - times[i - 1] >= length }
+}
 
 pub fn Tube.new(dead_time: Time?) -> Tube { Tube { dead_time } }
 
 pub fn Tube.events(self) -> Size { @silences.events }
 
 pub fn Tube.add(edit self, time: Timestamp) {
+  claim @silences.times == old @silences.times + [time] and @dead_time == old @dead_time
+
   if @events() > 0 {
     interval = Time(time - @silences.latest)
     @shortest = min(interval, @shortest else interval)

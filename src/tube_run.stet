@@ -1,8 +1,8 @@
 // Makes a run of the named tubes' events, from a buffer that may hold other tubes' too.
-import ./acquisition { Event, EventBuffer, Timestamp, time_of, tube_of }
+import ./acquisition { Event, EventBuffer, Timestamp, serves_tubes, time_of, tube_of }
 import ./gates { Width }
 import ./ladder { Ladder }
-import ./run { Run, Unusable, WindowSize, since }
+import ./run { Run, Unusable, WindowSize, is_run_of, since, span_of }
 import ./silence { Silences, has_pause, is_longest }
 import ./tube { Tube }
 import ./tube_list { TubeList }
@@ -16,6 +16,27 @@ spec fn times_named(events: [Event], list: TubeList) -> [Timestamp] {
   events.filter(event => is_named(event, list)).map(event => time_of(event))
 }
 
+// The timestamps of one tube's events.
+spec fn times_from(events: [Event], number: Int) -> [Timestamp] {
+  events.filter(event => tube_of(event) == number).map(event => time_of(event))
+}
+
+// Whether each tube has the dead time that the list gives it.
+spec fn follow(tubes: [Tube], list: TubeList) -> Bool {
+  tubes.size == 256 and every number, tube in tubes { tube.dead_time == list.dead_times[number] }
+}
+
+spec fn named_events(tubes: [Tube]) -> Int {
+  tubes.sum(tube => if tube.dead_time is none { 0 } else { tube.silences.events })
+}
+
+// Whether the event at this position is a named tube's, and has this many of theirs before it.
+spec fn is_named_at(events: [Event], list: TubeList, position: Int, before: Int) -> Bool {
+  0 <= position < events.size
+    and is_named(events[position], list)
+    and times_named(events[..position], list).size == before
+}
+
 pub fn count(
   buffer: EventBuffer,
   base: Width,
@@ -24,11 +45,32 @@ pub fn count(
 ) -> Run {
   claim if succeeds { result.ladder.times.size == result.events }
 
+  // The named tubes' events add up to the run's.
+  claim if succeeds {
+    follow(result.tubes, list) and named_events(result.tubes) == result.events
+  }
+
+  // The run is the named tubes' events and no others, and each tube has just its own.
+  claim every events: List<Event> {
+    if succeeds and serves_tubes(buffer, events) {
+      is_run_of(result, times_named(events, list))
+        and times_named(events, list).first() == result.start
+        and every number, tube in result.tubes { tube.silences.times == times_from(events, number) }
+    }
+  }
+
   claim before EventBuffer.tube_window(_, _, size, _) { size <= window_size }
 
   // A pause is found if the run's events have one, and only then.
   claim if succeeds { (result.pause is not none) == has_pause(result.ladder.times) }
   claim if succeeds and result.pause is some(pause) { is_longest(pause, result.ladder.times) }
+
+  // Its number counts every event in the file.
+  claim every events: List<Event> {
+    if succeeds and serves_tubes(buffer, events) and result.pause is some(pause) {
+      is_named_at(events, list, pause.after + pause.left_out - 1, pause.after - 1)
+    }
+  }
 
   // The widths start at the base, and go on for as long as two gates fit.
   claim if succeeds {
@@ -39,11 +81,25 @@ pub fn count(
     2 * widest.width <= result.ladder.span < 4 * widest.width
   }
 
+  // A run is only refused for the reason that's given.
+  claim if fails :out_of_order(position) { EventBuffer.find_disorder(buffer) returned position }
+  claim every events: List<Event> {
+    if fails :too_short and serves_tubes(buffer, events) {
+      span_of(times_named(events, list)) < 2 * base
+    }
+  }
+
   if buffer.find_disorder() is some(position) { fail Unusable.out_of_order(position) }
   first_at = find_named(buffer, list, 0, window_size) else fail Unusable.too_short
   last_at = find_last_named(buffer, list, window_size) else panic("the file has changed")
   first = time_of(buffer.tube_window(first_at, 1, 0)[0])
   last = time_of(buffer.tube_window(last_at, 1, first)[0])
+
+  prove every events: List<Event> {
+    if serves_tubes(buffer, events) {
+      times_named(events, list).first() == first and times_named(events, list).last() == last
+    }
+  }
 
   var ladder = Ladder(base, last - first)
   if ladder.tallies.is_empty() { fail Unusable.too_short }
@@ -53,10 +109,28 @@ pub fn count(
   var silences = Silences(), start = 0, latest: Timestamp = 0
   while start < total {
     invariant silences.times == ladder.times
+    invariant follow(tubes, list) and named_events(tubes) == silences.events
+    invariant every events: List<Event> {
+      if serves_tubes(buffer, events) {
+        start <= events.size
+          and ladder.times == times_named(events[..start], list).map(time => time - first)
+          and every number, tube in tubes {
+            tube.silences.times == times_from(events[..start], number)
+          }
+      }
+    }
 
     size = min(window_size, total - start)
     window = buffer.tube_window(start, size, latest)
-    for event in window { tubes[tube_of(event)].add(time_of(event)) }
+    add_to_tubes(edit tubes, window, proof_only(list))
+    prove every events: List<Event> {
+      if serves_tubes(buffer, events) {
+        every number in 0..256 {
+          times_from(events[..start + size], number)
+            == times_from(events[..start], number) + times_from(window, number)
+        }
+      }
+    }
 
     named = named_times(window, list)
     if named.first() is some(earliest) and earliest < first + ladder.latest {
@@ -80,6 +154,17 @@ pub fn count(
   Run { start: first, events: silences.events, ladder, pause, tubes }
 }
 
+fn add_to_tubes(edit tubes: [Tube], window: [Event], list: ProofOnly<TubeList>) {
+  proved require follow(tubes, list)
+  claim follow(tubes, list)
+  claim named_events(tubes) == named_events(old tubes) + times_named(window, list).size
+  claim every number, tube in tubes {
+    tube.silences.times == (old tubes)[number].silences.times + times_from(window, number)
+  }
+
+  for event in window { tubes[tube_of(event)].add(time_of(event)) }
+}
+
 fn named_times(window: [Event], list: TubeList) -> List<Timestamp> {
   proved require every i in 1..window.size { time_of(window[i - 1]) <= time_of(window[i]) }
   claim result == times_named(window, list) and result.is_sorted()
@@ -97,11 +182,31 @@ fn named_times(window: [Event], list: TubeList) -> List<Timestamp> {
 
 // Returns the position of the named tubes' event that has this many of theirs before it.
 fn find_named(buffer: EventBuffer, list: TubeList, before: Size, window_size: WindowSize) -> Size? {
+  claim every events: List<Event> {
+    if serves_tubes(buffer, events) {
+      if result is some(position) {
+        is_named_at(events, list, position, before)
+      } else {
+        times_named(events, list).size <= before
+      }
+    }
+  }
+
   total = buffer.size()
   var start = 0, passed = 0
   while start < total {
+    invariant passed <= before and every events: List<Event> {
+      if serves_tubes(buffer, events) {
+        start <= total == events.size and passed == times_named(events[..start], list).size
+      }
+    }
+
     size = min(window_size, total - start)
-    for at, event in buffer.tube_window(start, size, 0) {
+    window = buffer.tube_window(start, size, 0)
+    spec earlier = passed
+    for at, event in window {
+      invariant passed <= before and passed == earlier + times_named(window[..at], list).size
+
       if not list.has(tube_of(event)) { continue }
       if passed == before { return start + at }
       passed += 1
@@ -114,8 +219,20 @@ fn find_named(buffer: EventBuffer, list: TubeList, before: Size, window_size: Wi
 }
 
 fn find_last_named(buffer: EventBuffer, list: TubeList, window_size: WindowSize) -> Size? {
+  claim every events: List<Event> {
+    if serves_tubes(buffer, events) and result is some(position) {
+      position < events.size and times_named(events, list).last() == time_of(events[position])
+    }
+  }
+
   var end = buffer.size()
   while end > 0 {
+    invariant every events: List<Event> {
+      if serves_tubes(buffer, events) {
+        end <= events.size and every later in end..events.size { not is_named(events[later], list) }
+      }
+    }
+
     size = min(window_size, end)
     end -= size
     window = buffer.tube_window(end, size, 0)
