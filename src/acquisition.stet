@@ -9,7 +9,12 @@ pub type Timestamp = Int where it >= 0  // Nanoseconds on the detector's clock.
 pub type Event = u64
 
 pub fn tube_of(event: Event) -> u8 { u8(event >> 56) }
-pub fn time_of(event: Event) -> Timestamp { Int(event % (1 << 56)) }
+
+pub fn time_of(event: Event) -> Timestamp {
+  claim result < 1 << 56 and event == tube_of(event) * (1 << 56) + result
+
+  Int(event % (1 << 56))
+}
 
 // A handle to the buffer. The events stay in C until the handle is dropped.
 pub foreign type EventBuffer

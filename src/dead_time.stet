@@ -44,6 +44,12 @@ pub fn DeadTime.at_rate(length: Time, rate: F64) -> DeadTime? {
 pub data AlwaysDead { number: Size }
 
 pub fn DeadTime.of_tubes(run: Run) -> DeadTime {
+  // The fit's widths go by the longest named dead time.
+  claim if succeeds {
+    (every tube in run.tubes { (tube.dead_time else 0) <= result.longest })
+      and (result.longest == 0 or any tube in run.tubes { tube.dead_time == result.longest })
+  }
+
   var parts = List<Part>(), longest: Time = 0
   for number, tube in run.tubes {
     length = tube.dead_time else continue

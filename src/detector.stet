@@ -17,6 +17,14 @@ pub fn Detector.open(self, file: grants.Readable) -> EventBuffer {
 }
 
 pub fn Detector.count(self, buffer: EventBuffer, base: Width) -> Run {
+  claim if succeeds {
+    if self is :whole(_) {
+      result.tubes.is_empty() and any run.count(_, _, _) returned made { identical(result, made) }
+    } else {
+      any tube_run.count(_, _, _, _) returned made { identical(result, made) }
+    }
+  }
+
   match self {
     :whole(_) => run.count(buffer, base)
     :tubes(list) => tube_run.count(buffer, base, list)

@@ -41,6 +41,14 @@ type Positive = NanoDuration where it.ns > 0, "must be at least 1ns"
 type NotNegative = NanoDuration where it.ns >= 0, "can't be negative"
 
 fn Options.detector(self) -> Detector {
+  claim if succeeds {
+    match result {
+      :whole(length) => @tubes is none and @dead_time?.ns == length
+      :tubes(list) => @dead_time is none
+        and any tube_list.parse(text) returned parsed { @tubes == text and parsed == list }
+    }
+  }
+
   match (@dead_time, @tubes) {
     (some(length), none) => :whole(length.ns)
     (none, some(list)) =>
@@ -185,6 +193,10 @@ fn analyze(buffer: EventBuffer, options: Options, detector: Detector) -> u8 {
 }
 
 fn main() -> u8 {
+  claim before analyze(_, given, kind) {
+    any Options.detector(asked) returned chosen { identical(asked, given) and chosen == kind }
+  }
+
   options = cli.read<Options>("feynman") catch e { return cli.report(e) }
   detector = options.detector() catch e { return cli.report(e) }
   buffer = detector.open(grants.readable(options.run.path())) catch e {

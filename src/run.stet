@@ -67,7 +67,9 @@ pub type WindowSize = Size where it >= 1
 
 // The default window is small enough that its gates stay in the processor's cache.
 pub fn count(buffer: EventBuffer, base: Width, window_size: WindowSize = 8192) -> Run {
-  claim if succeeds { result.ladder.times.size == result.events }
+  claim if succeeds {
+    result.ladder.times.size == result.events and result.tubes.is_empty()
+  }
 
   // So the ladder's claims about its gates are about the buffer's own events and span.
   claim every timestamps: List<Timestamp> {
