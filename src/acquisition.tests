@@ -85,3 +85,16 @@ test "tubes' events that C serves out of order are stopped on arrival" {
   expect not arrives_from_tubes(0, 6, 0)
   expect not arrives_from_tubes(5, 9, 371)
 }
+
+const four_run: [u8] = embed "../testdata/tubes-four.run"
+
+test "the buffer has the file's own events, as the claims about a run of tubes suppose" {
+  events = four_run.chunks(8).map(bytes => bytes.le64(0) else panic("it's whole"))
+  buffer = EventBuffer.open_tubes(grants.readable("testdata/tubes-four.run"))
+  expect buffer.size() == 2020
+  for size in [0, 1, 7, 2019, 2020] {
+    for start in 0..=2020 - size {
+      expect buffer.tube_window(start, size, 0) == events[start..start + size]
+    }
+  }
+}

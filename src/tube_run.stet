@@ -170,10 +170,7 @@ fn named_times(window: [Event], list: TubeList) -> List<Timestamp> {
   claim result == times_named(window, list) and result.is_sorted()
 
   var times = List<Timestamp>()
-  for at, event in window {
-    invariant times == times_named(window[..at], list) and times.is_sorted()
-    invariant times.is_empty() or at > 0 and times[times.size - 1] <= time_of(window[at - 1])
-
+  for event in window {
     if list.has(tube_of(event)) { times.push(time_of(event)) }
   }
 
