@@ -1,7 +1,10 @@
-"""Writes a simulated run to standard output: simulate.py SECONDS > FILE
+"""Writes a simulated run to standard output: simulate.py SECONDS [--tubes] > FILE
 
 The assembly's decay constant is 500 per second, its Y_infinity is 4, and the detector counts about
 4,000 events a second with a dead time of 2 microseconds.
+
+With --tubes, each neutron reaches one of 15 tubes. Tubes 0 to 13 are dead for 4 microseconds, and
+tube 15 for 2.5. There's also a pulser on tube 20, which fires 50 times a second.
 """
 import random
 import struct
@@ -10,6 +13,8 @@ import sys
 # Rates per second. Each neutron is detected, or causes a fission that frees two.
 SOURCE, DETECTION, FISSION = 2000, 1000, 500
 DEAD_TIME_NS = 2000
+TUBE_DEAD_TIMES_NS = {**dict.fromkeys(range(14), 4000), 15: 2500}
+PULSER, PULSER_PERIOD_NS = 20, 20_000_000
 
 
 def arrivals(duration):
@@ -25,9 +30,28 @@ def arrivals(duration):
                 yield int(end * 1e9)
 
 
+def counted(times, dead_times):
+    """Gives each neutron to any tube, and yields the (time, tube) of those that find it live."""
+    tubes = list(dead_times)
+    live_at = dict.fromkeys(tubes, 0)
+    for time in times:
+        tube = random.choice(tubes)
+        if time >= live_at[tube]:
+            yield time, tube
+            live_at[tube] = time + dead_times[tube]
+
+
+if len(sys.argv) < 2 or sys.argv[2:] not in ([], ["--tubes"]):
+    sys.exit(__doc__)
+
 random.seed(1)
-live_at = 0
-for arrival in sorted(arrivals(float(sys.argv[1]))):
-    if arrival >= live_at:
-        sys.stdout.buffer.write(struct.pack("<q", arrival))
-        live_at = arrival + DEAD_TIME_NS
+duration = float(sys.argv[1])
+times = sorted(arrivals(duration))
+if sys.argv[2:]:
+    pulses = [(time, PULSER) for time in range(0, int(duration * 1e9), PULSER_PERIOD_NS)]
+    events = sorted([*counted(times, TUBE_DEAD_TIMES_NS), *pulses])
+else:
+    events = counted(times, {0: DEAD_TIME_NS})
+
+for time, tube in events:
+    sys.stdout.buffer.write(struct.pack("<Q", tube << 56 | time))
