@@ -4,7 +4,7 @@ import ./dead_time { DeadTime }
 import ./gates { Time, Width }
 import ./ladder { Ladder }
 import ./run { Run }
-import ./silence { Silences }
+import ./silence { Pause, Silences }
 import ./tube { Tube }
 
 // Rates are per second. Each neutron is detected, is captured or causes a fission that frees two.
@@ -52,7 +52,11 @@ pub fn record(arrivals: [Int], dead_time: Time, base: Width) -> Run {
   var ladder = Ladder(base, times[times.size - 1]), silences = Silences()
   ladder.add(times)
   silences.add(times)
-  Run { start: arrivals[0], events: times.size, ladder, pause: silences.pause() }
+  pause = silences.pause().map(silence => {
+    Pause { silence, number: silence.after, at: times[silence.after - 1] }
+  })
+
+  Run { start: arrivals[0], events: times.size, ladder, pause }
 }
 
 // Returns the run that tubes with these dead times would record, if each neutron reaches any one.

@@ -88,7 +88,7 @@ claim before report.estimates(shown) {
 claim before report.reason(refusal) {
   any Detector.count(_, _, _) returned made {
     if refusal is :paused(named) {
-      has_pause(made.ladder.times) and is_longest(named, made.ladder.times)
+      has_pause(made.ladder.times) and is_longest(named.silence, made.ladder.times)
     } else {
       not has_pause(made.ladder.times)
     }

@@ -119,18 +119,18 @@ test "a silence of exactly 200 times the mean isn't a pause" {
   expect Stdout.out == expected_output("edge.txt")
 }
 
+const paused = "feynman: no decay constant: the run has a pause of "
+
 test "a run with a pause has no decay constant" {
   expect fit_between("over.run", "2000ns", "64000ns") == 1
   expect Stdout.out == expected_output("over.txt")
-  expect Log.lines
-    == ["feynman: no decay constant: the run has a pause of 1.057355035 s after event 400"]
+  expect Log.lines == [paused + "1.057355035 s after event 400, at 1.057355034 s"]
 }
 
 test "the earlier of two equal pauses is named, ahead of a range with too few widths" {
   expect fit_between("twice.run", "1ms", "1ms") == 1
   expect Stdout.out == expected_output("twice.txt")
-  expect Log.lines
-    == ["feynman: no decay constant: the run has a pause of 3296.439245001 s after event 160"]
+  expect Log.lines == [paused + "3296.439245001 s after event 160, at 2.095638327 s"]
 }
 
 // Serves these timestamps, whichever file is opened.
@@ -156,7 +156,16 @@ test "a pause is found wherever it falls, and a nanosecond less isn't one" (cloc
   set_time_limit(120s)
 
   // The first and last places, and those around the end of each window.
-  after = each(1, 2, 5000, 8191, 8192, 8193, 16_384, 16_400)
+  (after, time) = each(
+    (1, "0"),
+    (2, "0.000081"),
+    (5000, "0.404919"),
+    (8191, "0.66339"),
+    (8192, "0.663471"),
+    (8193, "0.663552"),
+    (16_384, "1.327023"),
+    (16_400, "1.328319"),
+  )
   extra = each(0, 1)
 
   // The other 16,399 silences are 81 us each. One of 16.399 ms makes the mean 1 / 200 of that.
@@ -168,7 +177,7 @@ test "a pause is found wherever it falls, and a nanosecond less isn't one" (cloc
   reason = if extra == 0 {
     "the fitting range has no significant excess variance"
   } else {
-    "the run has a pause of 0.016399001 s after event {after}"
+    "the run has a pause of 0.016399001 s after event {after}, at {time} s"
   }
 
   expect Log.lines == ["feynman: no decay constant: " + reason]
@@ -276,8 +285,7 @@ test "the longest named dead time limits the widths, even if its tube has no eve
 test "a pause is numbered among all the file's events" {
   expect fit_tubes("tubes-pause.run", "0-1:0", "1000000ns", "100000000ns") == 1
   expect Stdout.out == expected_output("tubes-pause.txt")
-  expect Log.lines
-    == ["feynman: no decay constant: the run has a pause of 1097.376599077 s after event 301"]
+  expect Log.lines == [paused + "1097.376599077 s after event 301, at 2.135028699 s"]
 }
 
 table RefusedTubes | arguments: Str                           | message: Str {

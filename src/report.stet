@@ -52,8 +52,8 @@ pub const bias_caution = "the dead time is over 1% of 1 / alpha, "
 
 pub fn reason(refusal: Refusal) -> Text {
   match refusal {
-    :paused(pause) => "the run has a pause of {exact_decimal(pause.length, 9)} s "
-      + "after event {pause.after + pause.left_out}"
+    :paused(pause) => "the run has a pause of {exact_decimal(pause.silence.length, 9)} s "
+      + "after event {pause.number}, at {exact_decimal(pause.at, 9)} s"
     :silent(tube) => "tube {tube.number} is silent for {exact_decimal(tube.silence, 9)} s"
     :no_fit(no_fit) => no_fit_reason(no_fit)
     :starts_late =>

@@ -2,14 +2,14 @@
 import ./acquisition { EventBuffer, Timestamp, serves }
 import ./gates { Time, Width }
 import ./ladder { Ladder }
-import ./silence { Silence, Silences, has_pause, is_longest }
+import ./silence { Pause, Silence, Silences, has_pause, is_longest }
 import ./tube { SilentTube, Tube, falls_silent, find_silent, is_longest_silence }
 
 pub data Run {
   start: Timestamp,
   events: Size,
   ladder: Ladder,
-  pause: Silence?,
+  pause: Pause?,
   tubes: List<Tube> = [],  // Indexed by number, or empty if the file doesn't have tubes.
 }
 
@@ -63,6 +63,11 @@ pub spec fn is_run_of(run: Run, timestamps: [Timestamp]) -> Bool {
     and every i, time in run.ladder.times { time == timestamps[i] - timestamps[0] }
 }
 
+// Whether the pause has the time of the run's event of this number, counting from 1.
+pub spec fn is_placed(pause: Pause, number: Int, timestamps: [Timestamp]) -> Bool {
+  1 <= number <= timestamps.size and pause.at == timestamps[number - 1] - timestamps[0]
+}
+
 pub type WindowSize = Size where it >= 1
 
 // The default window is small enough that its gates stay in the processor's cache.
@@ -78,7 +83,16 @@ pub fn count(buffer: EventBuffer, base: Width, window_size: WindowSize = 8192) -
 
   // A pause is found if those events have one, and only then.
   claim if succeeds { (result.pause is not none) == has_pause(result.ladder.times) }
-  claim if succeeds and result.pause is some(pause) { is_longest(pause, result.ladder.times) }
+  claim if succeeds and result.pause is some(pause) {
+    is_longest(pause.silence, result.ladder.times)
+  }
+
+  // It has the number and the time of the event before it.
+  claim every timestamps: List<Timestamp> {
+    if succeeds and serves(buffer, timestamps) and result.pause is some(pause) {
+      pause.number == pause.silence.after and is_placed(pause, pause.number, timestamps)
+    }
+  }
 
   // The widths start at the base, and go on for as long as two gates fit.
   claim if succeeds {
@@ -118,7 +132,13 @@ pub fn count(buffer: EventBuffer, base: Width, window_size: WindowSize = 8192) -
     start += size
   }
 
-  Run { start: first, events, ladder, pause: silences.pause() }
+  pause = silences.pause().map(silence => place(silence, buffer, silence.after, first))
+  Run { start: first, events, ladder, pause }
+}
+
+// Finds a silence in the file, given the number of the event before it.
+fn place(silence: Silence, buffer: EventBuffer, number: Size, first: Timestamp) -> Pause {
+  Pause { silence, number, at: buffer.window(number - 1, 1, first)[0] - first }
 }
 
 pub fn since(first: Timestamp, window: [Timestamp]) -> List<Time> {

@@ -3,8 +3,14 @@ import ./gates { Time }
 
 pub data Silence {
   length: Time,
-  after: Size,         // The number of the event that it follows, counting from 1.
-  left_out: Size = 0,  // How many events before that one are in the file, but not in the run.
+  after: Size,  // The number of the event that it follows, counting from 1.
+}
+
+// A silence that's too long, and where to find it.
+pub data Pause {
+  silence: Silence,
+  number: Size,  // Of the event before it, among all the file's.
+  at: Time,      // That event's time, since the run's first.
 }
 
 // Whether some silence is more than 200 times the mean, which is the span over the number of events

@@ -2,8 +2,8 @@
 import ./acquisition { Event, EventBuffer, Timestamp, serves_tubes, time_of, tube_of }
 import ./gates { Width }
 import ./ladder { Ladder }
-import ./run { Run, Unusable, WindowSize, is_run_of, since, span_of }
-import ./silence { Silences, has_pause, is_longest }
+import ./run { Run, Unusable, WindowSize, is_placed, is_run_of, since, span_of }
+import ./silence { Pause, Silence, Silences, has_pause, is_longest }
 import ./tube { Tube }
 import ./tube_list { TubeList }
 
@@ -63,12 +63,15 @@ pub fn count(
 
   // A pause is found if the run's events have one, and only then.
   claim if succeeds { (result.pause is not none) == has_pause(result.ladder.times) }
-  claim if succeeds and result.pause is some(pause) { is_longest(pause, result.ladder.times) }
+  claim if succeeds and result.pause is some(pause) {
+    is_longest(pause.silence, result.ladder.times)
+  }
 
-  // Its number counts every event in the file.
+  // It has the time of the event before it, whose number counts every event in the file.
   claim every events: List<Event> {
     if succeeds and serves_tubes(buffer, events) and result.pause is some(pause) {
-      is_named_at(events, list, pause.after + pause.left_out - 1, pause.after - 1)
+      is_named_at(events, list, pause.number - 1, pause.silence.after - 1)
+        and is_placed(pause, pause.silence.after, times_named(events, list))
     }
   }
 
@@ -144,14 +147,25 @@ pub fn count(
     start += size
   }
 
-  var pause = silences.pause()
-  if edit pause is some(found) {
-    position =
-      find_named(buffer, list, found.after - 1, window_size) else panic("the file has changed")
-    found.left_out = position + 1 - found.after
-  }
+  pause = silences.pause().map(silence => {
+    place(silence, buffer, list, silence.after, first, window_size)
+  })
 
   Run { start: first, events: silences.events, ladder, pause, tubes }
+}
+
+// Finds a silence in the file, given how many of the named tubes' events are before it.
+fn place(
+  silence: Silence,
+  buffer: EventBuffer,
+  list: TubeList,
+  before: Size,
+  first: Timestamp,
+  window_size: WindowSize,
+) -> Pause {
+  position = find_named(buffer, list, before - 1, window_size) else panic("the file has changed")
+  at = time_of(buffer.tube_window(position, 1, first)[0]) - first
+  Pause { silence, number: position + 1, at }
 }
 
 fn add_to_tubes(edit tubes: [Tube], window: [Event], list: ProofOnly<TubeList>) {

@@ -4,7 +4,6 @@ import tasks
 import ./acquisition { Acquisition }
 import ./assembly
 import ./recording { TubeRecording, event }
-import ./silence { Silence }
 import ./tube_list
 
 fn count_file(name: Str, base: Width, list: Str, window_size: WindowSize = 8192) -> Run {
@@ -50,7 +49,8 @@ test "its disorder stops the count even if C overlooks it, inside a window or be
 
 test "a pause is found though a pulser fills it, and is placed among all the file's events" {
   pause = try count_file("tubes-pause.run", 1_000_000, "0-1:0", each(1, 7, 300, 301, 8192)).pause
-  expect pause == Silence { length: 1_097_376_599_077, after: 300, left_out: 1 }
+  expect pause.silence == Silence { length: 1_097_376_599_077, after: 300 }
+  expect pause.number == 301 and pause.at == 2_135_028_699
 }
 
 type Few = Int where 1 <= it <= 9

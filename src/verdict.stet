@@ -2,16 +2,11 @@
 import ./dead_time { DeadTime }
 import ./fit { Fit, NoFit, Sample, is_widening }
 import ./run { Run }
-import ./silence { Silence }
+import ./silence { Pause }
 import ./tube { SilentTube }
 
 // Only one reason is given, which is the first of these that applies.
-pub type Refusal =
-  | paused(Silence)
-  | silent(SilentTube)
-  | no_fit(NoFit)
-  | starts_late
-  | too_few_chains
+pub type Refusal = paused(Pause) | silent(SilentTube) | no_fit(NoFit) | starts_late | too_few_chains
 
 pub fn accepted_fit(run: Run, samples: [Sample], dead_time: DeadTime) -> Fit {
   proved require is_widening(samples)

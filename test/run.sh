@@ -44,12 +44,12 @@ run.tofile(sys.stdout.buffer)' "$@" < demo.run
 
 pause 594182 300 > paused.run
 expect_exit 1 paused.run
-expect_text err 'no decay constant: the run has a pause of 300.00035521 s after event 594182'
+expect_text err 'no decay constant: the run has a pause of 300.00035521 s after event 594182, at 149.999366225 s'
 
 # The first timestamp is an hour before the rest.
 pause 1 3600 > stray.run
 expect_exit 1 stray.run
-expect_text err 'the run has a pause of 3600.000115242 s after event 1'
+expect_text err 'the run has a pause of 3600.000115242 s after event 1, at 0 s'
 
 { cat demo.run; head -c 8 demo.run; } > last.run
 expect_exit 2 last.run
