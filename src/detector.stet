@@ -4,6 +4,7 @@ import ./acquisition { EventBuffer }
 import ./dead_time { DeadTime }
 import ./gates { Time, Width }
 import ./run { Run }
+import ./stretch { whole_file }
 import ./tube_list { TubeList }
 import ./tube_run
 
@@ -19,14 +20,15 @@ pub fn Detector.open(self, file: grants.Readable) -> EventBuffer {
 pub fn Detector.count(self, buffer: EventBuffer, base: Width) -> Run {
   claim if succeeds {
     if self is :whole(_) {
-      result.tubes.is_empty() and any run.count(_, _, _) returned made { identical(result, made) }
+      result.tubes.is_empty()
+        and any run.count(_, _, _, _) returned made { identical(result, made) }
     } else {
       any tube_run.count(_, _, _, _) returned made { identical(result, made) }
     }
   }
 
   match self {
-    :whole(_) => run.count(buffer, base)
+    :whole(_) => run.count(buffer, base, whole_file)
     :tubes(list) => tube_run.count(buffer, base, list)
   }
 }

@@ -1,10 +1,12 @@
-// Takes a run's events from the buffer to the ladder, a window at a time.
+// Takes the events of a stretch of a run from the buffer to the ladder, a window at a time.
 import ./acquisition { EventBuffer, Timestamp, serves }
-import ./gates { Time, Width }
+import ./gates { Time, Width, events_before }
 import ./ladder { Ladder }
 import ./silence { Pause, Silence, Silences, has_pause, is_longest }
+import ./stretch { Bounds, Stretch, inside, span_of, start_of, stop_of, whole_file }
 import ./tube { SilentTube, Tube, falls_silent, find_silent, is_longest_silence }
 
+// What was counted in the stretch. The later stages take it for the whole run.
 pub data Run {
   start: Timestamp,
   events: Size,
@@ -13,8 +15,7 @@ pub data Run {
   tubes: List<Tube> = [],  // Indexed by number, or empty if the file doesn't have tubes.
 }
 
-// The measured count rate per second. The first and last events bound the span, so it holds one
-// fewer interval than there are events.
+// The measured count rate per second. There's one fewer interval than there are events.
 pub fn Run.rate(self) -> F64 { F64(@events - 1) / gates.seconds(@ladder.span) }
 
 // Returns the lowest named tube that falls silent.
@@ -41,26 +42,34 @@ pub spec fn Run.is_first_silent(self, found: SilentTube) -> Bool {
     and every lower in 0..found.number { not @is_silent(@tubes[lower]) }
 }
 
-pub type Unusable = out_of_order(position: Size) | too_short
+pub type Unusable = out_of_order(position: Size) | too_short | too_few_events
 
 pub Unusable is Shown {
   fn text(self) -> LogLine {
     match self {
       :out_of_order(position) => "event {position + 1} is earlier than the one before it"
       :too_short => "it doesn't span two gates of the base width"
+      :too_few_events => "the stretch has too few events"
     }
   }
 }
 
-pub spec fn span_of(timestamps: [Timestamp]) -> Int {
-  (timestamps.last() else 0) - (timestamps.first() else 0)
+// Whether the run has exactly the stretch's events, each timed from its start.
+pub spec fn is_run_of(run: Run, stretch: Stretch, timestamps: [Timestamp]) -> Bool {
+  own = inside(timestamps, stretch, timestamps)
+  run.start == start_of(stretch, timestamps)
+    and run.ladder.span == stop_of(stretch, timestamps) - run.start
+    and run.ladder.times.size == own.size
+    and every i, time in run.ladder.times { time == own[i] - run.start }
 }
 
-// Whether the run has exactly these events, each timed from the first.
-pub spec fn is_run_of(run: Run, timestamps: [Timestamp]) -> Bool {
-  run.ladder.span == span_of(timestamps)
-    and run.ladder.times.size == timestamps.size
-    and every i, time in run.ladder.times { time == timestamps[i] - timestamps[0] }
+pub spec fn is_too_short(stretch: Stretch, timestamps: [Timestamp], base: Int) -> Bool {
+  stop_of(stretch, timestamps) - start_of(stretch, timestamps) < 2 * base
+}
+
+// How many of the run's events are before the stretch.
+pub spec fn skipped_by(stretch: Stretch, timestamps: [Timestamp]) -> Int {
+  if stretch == whole_file { 0 } else { events_before(timestamps, start_of(stretch, timestamps)) }
 }
 
 // Whether the pause has the time of the run's event of this number, counting from 1.
@@ -71,14 +80,19 @@ pub spec fn is_placed(pause: Pause, number: Int, timestamps: [Timestamp]) -> Boo
 pub type WindowSize = Size where it >= 1
 
 // The default window is small enough that its gates stay in the processor's cache.
-pub fn count(buffer: EventBuffer, base: Width, window_size: WindowSize = 8192) -> Run {
+pub fn count(
+  buffer: EventBuffer,
+  base: Width,
+  stretch: Stretch,
+  window_size: WindowSize = 8192,
+) -> Run {
   claim if succeeds {
     result.ladder.times.size == result.events and result.tubes.is_empty()
   }
 
   // So the ladder's claims about its gates are about the buffer's own events and span.
   claim every timestamps: List<Timestamp> {
-    if succeeds and serves(buffer, timestamps) { is_run_of(result, timestamps) }
+    if succeeds and serves(buffer, timestamps) { is_run_of(result, stretch, timestamps) }
   }
 
   // A pause is found if those events have one, and only then.
@@ -90,7 +104,8 @@ pub fn count(buffer: EventBuffer, base: Width, window_size: WindowSize = 8192) -
   // It has the number and the time of the event before it.
   claim every timestamps: List<Timestamp> {
     if succeeds and serves(buffer, timestamps) and result.pause is some(pause) {
-      pause.number == pause.silence.after and is_placed(pause, pause.number, timestamps)
+      pause.number == skipped_by(stretch, timestamps) + pause.silence.after
+        and is_placed(pause, pause.number, timestamps)
     }
   }
 
@@ -106,34 +121,51 @@ pub fn count(buffer: EventBuffer, base: Width, window_size: WindowSize = 8192) -
   // A run is only refused for the reason that's given.
   claim if fails :out_of_order(position) { EventBuffer.find_disorder(buffer) returned position }
   claim every timestamps: List<Timestamp> {
-    if fails :too_short and serves(buffer, timestamps) {
-      timestamps.is_empty() or span_of(timestamps) < 2 * base
-    }
+    if fails :too_short and serves(buffer, timestamps) { is_too_short(stretch, timestamps, base) }
   }
 
   if buffer.find_disorder() is some(position) { fail Unusable.out_of_order(position) }
-  events = buffer.size()
-  if events == 0 { fail Unusable.too_short }
-  first = buffer.window(0, 1, 0)[0]
-  last = buffer.window(events - 1, 1, first)[0]
+  total = buffer.size()
+  first = if total == 0 { 0 } else { buffer.window(0, 1, 0)[0] }
+  last = if total == 0 { 0 } else { buffer.window(total - 1, 1, first)[0] }
 
-  var ladder = Ladder(base, last - first)
-  if ladder.tallies.is_empty() { fail Unusable.too_short }
-
-  var silences = Silences(), start = 0
-  while start < events {
+  bounds = bounds_of(stretch, first, last, base)
+  var ladder = Ladder(base, bounds.span)
+  var silences = Silences(), start = 0, skipped = 0, latest: Timestamp = first
+  while start < total {
     invariant silences.times == ladder.times
 
-    size = min(window_size, events - start)
-    window = buffer.window(start, size, first + ladder.latest)
-    times = since(first, window)
+    size = min(window_size, total - start)
+    window = buffer.window(start, size, latest)
+    (from, to) = bounds.find_in(window, time => time)
+    times = since(bounds.start, window[from..to])
     ladder.add(times)
     silences.add(times)
+    skipped += from
+    latest = window[size - 1]
     start += size
   }
 
-  pause = silences.pause().map(silence => place(silence, buffer, silence.after, first))
-  Run { start: first, events, ladder, pause }
+  check_events(silences.events, ladder)
+  pause = silences.pause().map(silence => place(silence, buffer, skipped + silence.after, first))
+  Run { start: bounds.start, events: silences.events, ladder, pause }
+}
+
+// Takes the run's first and last timestamps, which are 0 if it has none.
+pub fn bounds_of(stretch: Stretch, first: Timestamp, last: Timestamp, base: Width) -> Bounds {
+  span = stretch.span(last - first)
+  if span / 2 < base { fail Unusable.too_short }
+
+  // No event is later than the clock's last tick.
+  start = first.checked_add(stretch.start else 0) else fail Unusable.too_few_events
+  Bounds { start, span, is_whole_file: stretch == whole_file }
+}
+
+// A count rate needs two events, and an excess needs one. The widest gates cover the least.
+pub fn check_events(events: Size, ladder: Ladder) {
+  if events < 2 or ladder.tallies[ladder.tallies.size - 1].events == 0 {
+    fail Unusable.too_few_events
+  }
 }
 
 // Finds a silence in the file, given the number of the event before it.
@@ -141,9 +173,9 @@ fn place(silence: Silence, buffer: EventBuffer, number: Size, first: Timestamp) 
   Pause { silence, number, at: buffer.window(number - 1, 1, first)[0] - first }
 }
 
-pub fn since(first: Timestamp, window: [Timestamp]) -> List<Time> {
-  proved require window.is_sorted(), window.is_empty() or window[0] >= first
-  claim result.size == window.size and every i, time in result { time == window[i] - first }
+pub fn since(start: Timestamp, window: [Timestamp]) -> List<Time> {
+  proved require window.is_sorted(), window.is_empty() or window[0] >= start
+  claim result.size == window.size and every i, time in result { time == window[i] - start }
 
-  window.map(timestamp => Time(timestamp - first))
+  window.map(timestamp => Time(timestamp - start))
 }

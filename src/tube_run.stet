@@ -2,8 +2,9 @@
 import ./acquisition { Event, EventBuffer, Timestamp, serves_tubes, time_of, tube_of }
 import ./gates { Width }
 import ./ladder { Ladder }
-import ./run { Run, Unusable, WindowSize, is_placed, is_run_of, since, span_of }
+import ./run { Run, Unusable, WindowSize, is_placed, is_run_of, since }
 import ./silence { Pause, Silence, Silences, has_pause, is_longest }
+import ./stretch { span_of, whole_file }
 import ./tube { Tube }
 import ./tube_list { TubeList }
 
@@ -53,7 +54,7 @@ pub fn count(
   // The run is the named tubes' events and no others, and each tube has just its own.
   claim every events: List<Event> {
     if succeeds and serves_tubes(buffer, events) {
-      is_run_of(result, times_named(events, list))
+      is_run_of(result, whole_file, times_named(events, list))
         and times_named(events, list).first() == result.start
         and every number, tube in result.tubes { tube.silences.times == times_from(events, number) }
     }
