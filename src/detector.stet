@@ -23,13 +23,13 @@ pub fn Detector.count(self, buffer: EventBuffer, base: Width) -> Run {
       result.tubes.is_empty()
         and any run.count(_, _, _, _) returned made { identical(result, made) }
     } else {
-      any tube_run.count(_, _, _, _) returned made { identical(result, made) }
+      any tube_run.count(_, _, _, _, _) returned made { identical(result, made) }
     }
   }
 
   match self {
     :whole(_) => run.count(buffer, base, whole_file)
-    :tubes(list) => tube_run.count(buffer, base, list)
+    :tubes(list) => tube_run.count(buffer, base, list, whole_file)
   }
 }
 

@@ -126,7 +126,7 @@ fn analyze(buffer: EventBuffer, options: Options, detector: Detector) -> u8 {
 
   // Each stage is given the user's options, and what the stage before it found.
   claim before run.count(read_from, base, _, _) { read_from == buffer and base == options.gate.ns }
-  claim before tube_run.count(read_from, base, list, _) {
+  claim before tube_run.count(read_from, base, list, _, _) {
     read_from == buffer and base == options.gate.ns and detector == :tubes(list)
   }
 

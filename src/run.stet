@@ -22,7 +22,7 @@ pub fn Run.rate(self) -> F64 { F64(@events - 1) / gates.seconds(@ladder.span) }
 pub fn Run.silent_tube(self) -> SilentTube? {
   claim if result is some(found) { @is_first_silent(found) } else { not @has_silent_tube() }
 
-  find_silent(@tubes, @start, @start + @ladder.span)
+  find_silent(@tubes, @start, @ladder.span)
 }
 
 // Whether the tube is named, and falls silent in this run.

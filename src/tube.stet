@@ -54,10 +54,10 @@ pub spec fn is_longest_silence(length: Int, times: [Time], start: Int, end: Int)
     and every i in 1..edges.size { edges[i] - edges[i - 1] <= length }
 }
 
-// Returns the lowest named tube that falls silent, in a run from `start` to `end`.
-pub fn find_silent(tubes: [Tube], start: Timestamp, end: Timestamp) -> SilentTube? {
+// Returns the lowest named tube that falls silent, in a span that begins at `start`.
+pub fn find_silent(tubes: [Tube], start: Timestamp, span: Time) -> SilentTube? {
   claim every number, tube in tubes {
-    if tube.dead_time is not none and falls_silent(tube.silences.times, start, end) {
+    if tube.dead_time is not none and falls_silent(tube.silences.times, start, start + span) {
       result is some(found) and found.number <= number
     }
   }
@@ -65,24 +65,24 @@ pub fn find_silent(tubes: [Tube], start: Timestamp, end: Timestamp) -> SilentTub
   claim if result is some(found) {
     tubes.get(found.number) is some(tube)
       and tube.dead_time is not none
-      and falls_silent(tube.silences.times, start, end)
-      and is_longest_silence(found.silence, tube.silences.times, start, end)
+      and falls_silent(tube.silences.times, start, start + span)
+      and is_longest_silence(found.silence, tube.silences.times, start, start + span)
   }
 
   for number, tube in tubes {
     if tube.dead_time is none { continue }
-    silence = tube.longest_silence(start, end)
-    if is_too_long(silence, tube.events(), end - start) { return SilentTube { number, silence } }
+    silence = tube.longest_silence(start, span)
+    if is_too_long(silence, tube.events(), span) { return SilentTube { number, silence } }
   }
 
   none
 }
 
 // The times before its first event and after its last are silences too.
-fn Tube.longest_silence(self, start: Timestamp, end: Timestamp) -> Time {
-  claim is_longest_silence(result, @silences.times, start, end)
+fn Tube.longest_silence(self, start: Timestamp, span: Time) -> Time {
+  claim is_longest_silence(result, @silences.times, start, start + span)
 
-  if @events() == 0 { return end - start }
-  at_ends = max(@silences.first - start, end - @silences.latest)
+  if @events() == 0 { return span }
+  at_ends = max(@silences.first - start, span - (@silences.latest - start))
   if @silences.longest is some(between) { max(between.length, at_ends) } else { at_ends }
 }

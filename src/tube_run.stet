@@ -2,9 +2,12 @@
 import ./acquisition { Event, EventBuffer, Timestamp, serves_tubes, time_of, tube_of }
 import ./gates { Width }
 import ./ladder { Ladder }
-import ./run { Run, Unusable, WindowSize, is_placed, is_run_of, since }
+import ./run {
+  Run, Unusable, WindowSize, bounds_of, check_events, is_placed, is_run_of, is_too_short, since,
+  skipped_by,
+}
 import ./silence { Pause, Silence, Silences, has_pause, is_longest }
-import ./stretch { span_of, whole_file }
+import ./stretch { Stretch, inside }
 import ./tube { Tube }
 import ./tube_list { TubeList }
 
@@ -42,6 +45,7 @@ pub fn count(
   buffer: EventBuffer,
   base: Width,
   list: TubeList,
+  stretch: Stretch,
   window_size: WindowSize = 8192,
 ) -> Run {
   claim if succeeds { result.ladder.times.size == result.events }
@@ -51,12 +55,13 @@ pub fn count(
     follow(result.tubes, list) and named_events(result.tubes) == result.events
   }
 
-  // The run is the named tubes' events and no others, and each tube has just its own.
+  // The run is the named tubes' events in the stretch, and each tube has just its own there.
   claim every events: List<Event> {
     if succeeds and serves_tubes(buffer, events) {
-      is_run_of(result, whole_file, times_named(events, list))
-        and times_named(events, list).first() == result.start
-        and every number, tube in result.tubes { tube.silences.times == times_from(events, number) }
+      named = times_named(events, list)
+      is_run_of(result, stretch, named) and every number, tube in result.tubes {
+        tube.silences.times == inside(times_from(events, number), stretch, named)
+      }
     }
   }
 
@@ -71,8 +76,9 @@ pub fn count(
   // It has the time of the event before it, whose number counts every event in the file.
   claim every events: List<Event> {
     if succeeds and serves_tubes(buffer, events) and result.pause is some(pause) {
-      is_named_at(events, list, pause.number - 1, pause.silence.after - 1)
-        and is_placed(pause, pause.silence.after, times_named(events, list))
+      before = skipped_by(stretch, times_named(events, list)) + pause.silence.after
+      is_named_at(events, list, pause.number - 1, before - 1)
+        and is_placed(pause, before, times_named(events, list))
     }
   }
 
@@ -89,44 +95,37 @@ pub fn count(
   claim if fails :out_of_order(position) { EventBuffer.find_disorder(buffer) returned position }
   claim every events: List<Event> {
     if fails :too_short and serves_tubes(buffer, events) {
-      span_of(times_named(events, list)) < 2 * base
+      is_too_short(stretch, times_named(events, list), base)
     }
   }
 
   if buffer.find_disorder() is some(position) { fail Unusable.out_of_order(position) }
-  first_at = find_named(buffer, list, 0, window_size) else fail Unusable.too_short
-  last_at = find_last_named(buffer, list, window_size) else panic("the file has changed")
-  first = time_of(buffer.tube_window(first_at, 1, 0)[0])
-  last = time_of(buffer.tube_window(last_at, 1, first)[0])
-
-  prove every events: List<Event> {
-    if serves_tubes(buffer, events) {
-      times_named(events, list).first() == first and times_named(events, list).last() == last
-    }
-  }
-
-  var ladder = Ladder(base, last - first)
-  if ladder.tallies.is_empty() { fail Unusable.too_short }
+  (first, last) = find_ends(buffer, list, window_size)
+  bounds = bounds_of(stretch, first, last, base)
+  var ladder = Ladder(base, bounds.span)
 
   total = buffer.size()
   var tubes = list.dead_times.map(dead_time => Tube(dead_time))
-  var silences = Silences(), start = 0, latest: Timestamp = 0
+  var silences = Silences(), start = 0, skipped = 0, latest: Timestamp = 0
   while start < total {
     invariant silences.times == ladder.times
     invariant follow(tubes, list) and named_events(tubes) == silences.events
     invariant every events: List<Event> {
       if serves_tubes(buffer, events) {
+        run = times_named(events, list)
         start <= events.size
-          and ladder.times == times_named(events[..start], list).map(time => time - first)
+          and ladder.times == inside(times_named(events[..start], list), stretch, run)
+            .map(time => time - bounds.start)
           and every number, tube in tubes {
-            tube.silences.times == times_from(events[..start], number)
+            tube.silences.times == inside(times_from(events[..start], number), stretch, run)
           }
       }
     }
 
     size = min(window_size, total - start)
     window = buffer.tube_window(start, size, latest)
-    add_to_tubes(edit tubes, window, proof_only(list))
+    (from, to) = bounds.find_in(window, event => time_of(event))
+    add_to_tubes(edit tubes, window[from..to], proof_only(list))
     prove every events: List<Event> {
       if serves_tubes(buffer, events) {
         every number in 0..256 {
@@ -136,23 +135,44 @@ pub fn count(
       }
     }
 
-    named = named_times(window, list)
-    if named.first() is some(earliest) and earliest < first + ladder.latest {
+    named = named_times(window[from..to], list)
+    if named.first() is some(earliest) and earliest < bounds.start + ladder.latest {
       panic("the file has changed")
     }
 
-    times = since(first, named)
+    times = since(bounds.start, named)
     ladder.add(times)
     silences.add(times)
+    skipped += window[..from].count(event => list.has(tube_of(event)))
     latest = time_of(window[size - 1])
     start += size
   }
 
+  check_events(silences.events, ladder)
   pause = silences.pause().map(silence => {
-    place(silence, buffer, list, silence.after, first, window_size)
+    place(silence, buffer, list, skipped + silence.after, first, window_size)
   })
 
-  Run { start: first, events: silences.events, ladder, pause, tubes }
+  Run { start: bounds.start, events: silences.events, ladder, pause, tubes }
+}
+
+// Returns the named tubes' first and last timestamps, which are 0 if they have none.
+fn find_ends(
+  buffer: EventBuffer,
+  list: TubeList,
+  window_size: WindowSize,
+) -> (Timestamp, Timestamp) {
+  claim result.0 <= result.1 and every events: List<Event> {
+    if serves_tubes(buffer, events) {
+      named = times_named(events, list)
+      result.0 == (named.first() else 0) and result.1 == (named.last() else 0)
+    }
+  }
+
+  first_at = find_named(buffer, list, 0, window_size) else return (0, 0)
+  last_at = find_last_named(buffer, list, window_size) else panic("the file has changed")
+  first = time_of(buffer.tube_window(first_at, 1, 0)[0])
+  (first, time_of(buffer.tube_window(last_at, 1, first)[0]))
 }
 
 // Finds a silence in the file, given how many of the named tubes' events are before it.

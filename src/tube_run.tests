@@ -4,15 +4,19 @@ import tasks
 import ./acquisition { Acquisition }
 import ./assembly
 import ./recording { TubeRecording, event }
+import ./stretch { whole_file }
 import ./tube_list
 
 fn count_file(name: Str, base: Width, list: Str, window_size: WindowSize = 8192) -> Run {
   buffer = EventBuffer.open_tubes(grants.readable("testdata/{name}"))
-  count(buffer, base, tube_list.parse(list), window_size)
+  count(buffer, base, tube_list.parse(list), whole_file, window_size)
 }
 
-fn count_events(events: [Event], list: Str, window_size: WindowSize) -> Run {
-  with Acquisition = TubeRecording { events } { count_file("empty.run", 1, list, window_size) }
+fn count_events(events: [Event], list: Str, stretch: Stretch, window_size: WindowSize) -> Run {
+  buffer = EventBuffer.open_tubes(grants.readable("testdata/empty.run"))
+  with Acquisition = TubeRecording { events } {
+    count(buffer, 1, tube_list.parse(list), stretch, window_size)
+  }
 }
 
 test "the run is from the named tubes' first event to their last, whatever the window's size" {
@@ -60,7 +64,7 @@ test "any file gives the run of a plain model" (drawn: List<(u8, u8)>, size: Few
   pairs = (drawn.map(((tube, time)) => (tube % 4, Int(time))) + [(0, 100), (2, 102)]).sorted_by(
     pair => pair.1
   )
-  run = count_events(pairs.map(((tube, time)) => event(tube, time)), "0:0,2:0", size)
+  run = count_events(pairs.map(((tube, time)) => event(tube, time)), "0:0,2:0", whole_file, size)
 
   plain = assembly.record(pairs.filter(pair => pair.0 % 2 == 0).map(pair => pair.1), 0, 1)
   expect run.events == plain.events and run.ladder.span == plain.ladder.span
@@ -72,6 +76,56 @@ test "any file gives the run of a plain model" (drawn: List<(u8, u8)>, size: Few
     intervals = List.filled_by(max(own.size - 1, 0), at => gates.Time(own[at + 1] - own[at]))
     expect tube.events() == own.size and tube.shortest == intervals.min()
   }
+}
+
+test "any stretch has just its own events" (
+  drawn: List<(u8, u8)>,
+  start: u8?,
+  stop: u8?,
+  size: Few,
+) {
+  // Tubes 0 and 2 are named, and 1 and 3 aren't. The fixed event is on the clock's first tick.
+  pairs =
+    ([(u8(1), 0)] + drawn.map(((tube, time)) => (tube % 4, Int(time)))).sorted_by(pair => pair.1)
+  events = pairs.map(((tube, time)) => event(tube, time))
+  named = pairs.filter(pair => pair.0 % 2 == 0).map(pair => pair.1)
+  stretch = Stretch {
+    start: start.map(time => gates.Time(time)),
+    stop: stop.map(time => gates.Time(time)),
+  }
+
+  from = (named.first() else 0) + (stretch.start else 0)
+  to = stretch.stop.map(time => (named.first() else 0) + time) else named.last() else 0
+  if to - from < 2 {
+    expect count_events(events, "0:0,2:0", stretch, size) fails :too_short
+    return
+  }
+
+  times = named.filter(time => from <= time <= to).map(time => gates.Time(time - from))
+  var plain = Ladder(1, to - from)
+  plain.add(times)
+  if times.size < 2 or plain.tallies.any(tally => tally.events == 0) {
+    expect count_events(events, "0:0,2:0", stretch, size) fails :too_few_events
+    return
+  }
+
+  run = count_events(events, "0:0,2:0", stretch, size)
+  expect run.events == times.size and run.ladder.span == to - from
+  expect run.ladder.tallies.map(tally => tally.segments())
+    == plain.tallies.map(tally => tally.segments())
+
+  kept = pairs.filter(pair => (start is none and stop is none) or from <= pair.1 <= to)
+  for number, tube in run.tubes {
+    own = kept.filter(pair => pair.0 == number).map(pair => pair.1)
+    intervals = List.filled_by(max(own.size - 1, 0), at => gates.Time(own[at + 1] - own[at]))
+    expect tube.events() == own.size and tube.shortest == intervals.min()
+  }
+}
+
+test "a stretch of tubes may reach past the clock's last tick" {
+  events = [event(0, 5), event(0, 7), event(0, (1 << 56) - 1)]
+  run = count_events(events, "0:0", Stretch { start: 1, stop: Int.max_value() }, 2)
+  expect run.events == 2 and run.silent_tube() is none
 }
 
 // Stands in for a file that's too long to keep in testdata/, whose tubes take turns.
