@@ -4,7 +4,7 @@ import ./acquisition { EventBuffer }
 import ./dead_time { DeadTime }
 import ./gates { Time, Width }
 import ./run { Run }
-import ./stretch { whole_file }
+import ./stretch { Stretch }
 import ./tube_list { TubeList }
 import ./tube_run
 
@@ -17,7 +17,7 @@ pub fn Detector.open(self, file: grants.Readable) -> EventBuffer {
   }
 }
 
-pub fn Detector.count(self, buffer: EventBuffer, base: Width) -> Run {
+pub fn Detector.count(self, buffer: EventBuffer, base: Width, stretch: Stretch) -> Run {
   claim if succeeds {
     if self is :whole(_) {
       result.tubes.is_empty()
@@ -28,8 +28,8 @@ pub fn Detector.count(self, buffer: EventBuffer, base: Width) -> Run {
   }
 
   match self {
-    :whole(_) => run.count(buffer, base, whole_file)
-    :tubes(list) => tube_run.count(buffer, base, list, whole_file)
+    :whole(_) => run.count(buffer, base, stretch)
+    :tubes(list) => tube_run.count(buffer, base, list, stretch)
   }
 }
 

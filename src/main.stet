@@ -1,4 +1,5 @@
 // feynman RUN --gate TIME (--dead-time TIME | --tubes LIST) --fit-from TIME --fit-to TIME
+//   [--start TIME] [--stop TIME]
 //
 // Prints a run's Feynman variance-to-mean curve, and the prompt decay constant that fits it.
 import cli
@@ -14,6 +15,7 @@ import ./fit { Range }
 import ./report
 import ./run
 import ./silence { has_pause, is_longest }
+import ./stretch { Stretch }
 import ./tube_list
 import ./tube_run
 import ./verdict
@@ -26,7 +28,11 @@ data Options {
   tubes: Text?,             // or else each tube's dead time, as in 0-13:4us,15:2.5us,20:0
   fit_from: Positive,       // the narrowest gate width to fit
   fit_to: Positive,         // the widest gate width to fit
-} where fit_from.ns <= fit_to.ns, "--fit-from is above --fit-to"
+  start: NotNegative?,      // where to start, counting from the run's first event
+  stop: NotNegative?,       // where to stop, counted the same way, if not at its last event
+}
+  where fit_from.ns <= fit_to.ns, "--fit-from is above --fit-to",
+    not (stop is some(end) and end.ns <= (start?.ns else 0)), "--stop isn't after the start"
 
 Options is cli.Cli {
   run as "RUN",
@@ -34,7 +40,9 @@ Options is cli.Cli {
   dead_time as "--dead-time TIME",
   tubes as "--tubes LIST",
   fit_from as "--fit-from TIME",
-  fit_to as "--fit-to TIME"
+  fit_to as "--fit-to TIME",
+  start as "--start TIME",
+  stop as "--stop TIME"
 }
 
 type Positive = NanoDuration where it.ns > 0, "must be at least 1ns"
@@ -58,18 +66,24 @@ fn Options.detector(self) -> Detector {
   }
 }
 
+fn Options.stretch(self) -> Stretch { Stretch { start: @start?.ns, stop: @stop?.ns } }
+
+spec fn Options.asks_for(self, stretch: Stretch) -> Bool {
+  stretch.start == @start?.ns and stretch.stop == @stop?.ns
+}
+
 // Only a small window of the run crosses over from C at a time, however long the run is.
 claim before EventBuffer.window(_, _, size, _) { size <= 8192 }
 claim before EventBuffer.tube_window(_, _, size, _) { size <= 8192 }
 
 // No decay constant is reported from a run with a pause, wherever it falls.
 claim before report.estimates(_) {
-  any Detector.count(_, _, _) returned made { not has_pause(made.ladder.times) }
+  any Detector.count(_, _, _, _) returned made { not has_pause(made.ladder.times) }
 }
 
 // Nor if a named tube falls silent.
 claim before report.estimates(_) {
-  any Detector.count(_, _, _) returned made { not made.has_silent_tube() }
+  any Detector.count(_, _, _, _) returned made { not made.has_silent_tube() }
 }
 
 // Nor from a fit whose widths, in nanoseconds, are all more than twice its 1 / alpha.
@@ -79,14 +93,14 @@ claim before report.estimates(shown) {
 
 // Nor from one that rests on too few chains.
 claim before report.estimates(shown) {
-  any Detector.count(_, _, _) returned made {
+  any Detector.count(_, _, _, _) returned made {
     F64(made.events) >= 150.0 * (1.0 + shown.amplitude.value)
   }
 }
 
 // A run is refused for a pause only if it has one, and then always, with its longest silence named.
 claim before report.reason(refusal) {
-  any Detector.count(_, _, _) returned made {
+  any Detector.count(_, _, _, _) returned made {
     if refusal is :paused(named) {
       has_pause(made.ladder.times) and is_longest(named.silence, made.ladder.times)
     } else {
@@ -97,7 +111,7 @@ claim before report.reason(refusal) {
 
 // Otherwise it's refused for the lowest named tube that falls silent, if there is one.
 claim before report.reason(refusal) {
-  any Detector.count(_, _, _) returned made {
+  any Detector.count(_, _, _, _) returned made {
     if refusal is :silent(named) {
       made.is_first_silent(named)
     } else {
@@ -125,13 +139,19 @@ fn analyze(buffer: EventBuffer, options: Options, detector: Detector) -> u8 {
   }
 
   // Each stage is given the user's options, and what the stage before it found.
-  claim before run.count(read_from, base, _, _) { read_from == buffer and base == options.gate.ns }
-  claim before tube_run.count(read_from, base, list, _, _) {
-    read_from == buffer and base == options.gate.ns and detector == :tubes(list)
+  claim before run.count(read_from, base, part, _) {
+    read_from == buffer and base == options.gate.ns and options.asks_for(part)
+  }
+
+  claim before tube_run.count(read_from, base, list, part, _) {
+    read_from == buffer
+      and base == options.gate.ns
+      and detector == :tubes(list)
+      and options.asks_for(part)
   }
 
   claim before curve.points(ladder, given) {
-    any Detector.count(_, _, _) returned made {
+    any Detector.count(_, _, _, _) returned made {
       identical(ladder, made.ladder)
         and if detector is :whole(length) {
           given.longest == length
@@ -154,7 +174,7 @@ fn analyze(buffer: EventBuffer, options: Options, detector: Detector) -> u8 {
   }
 
   claim before verdict.accepted_fit(judged, _, _) {
-    any Detector.count(_, _, _) returned made { identical(judged, made) }
+    any Detector.count(_, _, _, _) returned made { identical(judged, made) }
   }
 
   claim before fit.fit(samples, given) {
@@ -169,7 +189,7 @@ fn analyze(buffer: EventBuffer, options: Options, detector: Detector) -> u8 {
       }
   }
 
-  counted = detector.count(buffer, options.gate.ns) catch e {
+  counted = detector.count(buffer, options.gate.ns, options.stretch()) catch e {
     return io.report(2, "feynman: {options.run}: {e}")
   }
 

@@ -376,3 +376,81 @@ test "a tube's silence is found wherever it falls, and a nanosecond less is allo
 
   expect Log.lines == ["feynman: no decay constant: " + reason]
 }
+
+// Analyzes a stretch with no dead time, and fits from 2 to 64 us.
+fn fit_stretch(run: Str, stretch: Str) -> u8 {
+  feynman("testdata/{run} --gate 2us --dead-time 0 --fit-from 2us --fit-to 64us {stretch}")
+}
+
+test "gates begin at the start, and an event at the stop is in the summary but in no gate" {
+  options = "--gate 250ns --dead-time 10ns --fit-from 250ns --fit-to 1000ns"
+  expect feynman("testdata/stretch-small.run {options} --start 200ns --stop 1200ns") == 1
+  expect Stdout.out == expected_output("stretch-small.txt")
+  expect Log.lines.any(line => line.contains("fewer than three usable"))
+}
+
+table RefusedStretch | arguments: Str                                      | message: Str {
+  negative_start     | "small.run --gate 1ns --start -1ns"                 | "--start"
+  negative_stop      | "small.run --gate 1ns --stop -1ns"                  | "--stop"
+  at_zero            | "small.run --gate 1ns --stop 0"                     | "--stop isn't after the start"
+  at_start           | "small.run --gate 250ns --start 700ns --stop 700ns" | "--stop isn't after the start"
+  backward           | "small.run --gate 1ns --start 2ns --stop 1ns"       | "--stop isn't after the start"
+  too_short          | "small.run --gate 50ns --start 801ns --stop 900ns"  | "doesn't span two gates"
+  past_the_end       | "small.run --gate 1ns --start 1s"                   | "doesn't span two gates"
+  no_events          | "small.run --gate 50ns --start 800ns --stop 900ns"  | "too few events"
+  one_event          | "small.run --gate 50ns --start 800ns --stop 1100ns" | "too few events"
+  none_in_gates      | "small.run --gate 30ns --start 500ns --stop 710ns"  | "too few events"
+  out_of_order       | "order.run --gate 250ns --stop 1000ns"              | "event 12 is earlier than the one before it"
+  always_dead        | "small.run --gate 1ns --start 700ns --stop 720ns"   | "mean time between events"
+}
+
+test "a bad stretch is refused with the reason" {
+  refused = each(RefusedStretch.all)
+  expect feynman("testdata/stretch-{refused.arguments} --dead-time 10ns {any_range}") == 2
+  expect Stdout.out.is_empty() and Log.lines.any(line => line.contains(refused.message))
+}
+
+test "a pause in a stretch is placed in the whole run" {
+  options = "--gate 100ms --dead-time 0 --fit-from 100ms --fit-to 1s"
+  expect feynman("testdata/stretch-pause.run {options} --start 1s") == 1
+  expect Stdout.out == expected_output("stretch-across-pause.txt")
+  expect Log.lines == [paused + "66.581305191 s after event 1000, at 2.138494967 s"]
+}
+
+test "a stretch that stops at a pause has a decay constant" {
+  expect fit_stretch("stretch-pause.run", "--stop 2.138494967s") == 0 and Log.lines.is_empty()
+  expect Stdout.out == expected_output("stretch-before-pause.txt")
+}
+
+test "so has one that starts after it" {
+  expect fit_stretch("stretch-pause.run", "--start 68.719800158s") == 0 and Log.lines.is_empty()
+  expect Stdout.out == expected_output("stretch-after-pause.txt")
+}
+
+fn fit_tubes_in(run: Str, list: Str, stretch: Str) -> u8 {
+  feynman("testdata/{run} --gate 2us --tubes {list} --fit-from 2us --fit-to 64us {stretch}")
+}
+
+test "a tube that falls silent outside the stretch does no harm" {
+  expect fit_tubes_in("stretch-trip.run", "0-2:0", "--start 5s --stop 65s") == 0
+  expect Stdout.out == expected_output("stretch-trip.txt") and Log.lines.is_empty()
+}
+
+test "a pause in a stretch of tubes is numbered in the file, and timed from the first named event" {
+  expect fit_tubes_in("tubes-pause.run", "0-1:0", "--start 10ms") == 1
+  expect Log.lines == [paused + "1097.376599077 s after event 301, at 2.135028699 s"]
+}
+
+test "with either option, a tube that's left out is counted only inside the stretch" {
+  // Tube 9's events are 100 ns before the run, 500 ns into it and 500 ns after it.
+  (stretch, events) = each(
+    ("", 3),
+    ("--start 0", 1),
+    ("--stop 2000ns", 1),
+    ("--stop 2500ns", 2),
+    ("--start 501ns", 0),
+  )
+  expect feynman("testdata/tubes-small.run --gate 250ns --tubes 0-2:0 {any_range} {stretch}") == 1
+  expect events == 0 or Stdout.out.contains("Tube 9: {events} events, left out")
+  expect Stdout.out.contains("Tube 9") == (events > 0)
+}

@@ -16,6 +16,9 @@ Runs for the tests. `od -An -td8 FILE` prints one.
 | late.run | 1,600 events in 135 s, whose 1 / alpha is about 4 us |
 | few.run | 300 events, whose fitted Y_infinity is just over 1 |
 | enough.run | 300 events, whose fitted Y_infinity is just under 1 |
+| stretch-small.run | 100, 280, 320, 360, 550, 800, 810, 820, 1100, 1300, 1301, 1900 |
+| stretch-order.run | The same, with 1280 in place of 1900 |
+| stretch-pause.run | 2,000 events in 71 s, with a pause of 67 s after the first 1,000 |
 
 These have tubes, and an event is written here as tube@time.
 
@@ -27,5 +30,6 @@ These have tubes, and an event is written here as tube@time.
 | tubes-four.run | 1,987 events of tubes 0 to 3 in 135 s, and a pulser on tube 100 |
 | tubes-trip.run | 2,340 events of tubes 0, 1, 2 and 4 in 135 s, of which 2 and 4 fall silent |
 | tubes-pause.run | 600 events of tubes 0 and 1, with a pause that a pulser on tube 100 runs through |
+| stretch-trip.run | 2,505 events of tubes 0 to 2, one of which trips, and of two others that are left out |
 
 expected/ has what the program should print for the cases in src/main.tests.
