@@ -38,5 +38,6 @@ With `--tubes`, "the run" in these rules is the named tubes' events, merged. "Th
 - In a list of tubes, a number is decimal digits alone, and a dead time is written as for `--dead-time`. Spaces and empty entries are malformed. If `--tubes` is given twice, the last list is used, as for any option.
 - A file with no events, or none from the named tubes, is refused as too short. If `--stop` gives the stretch two base gates, it's refused for too few events instead.
 - With either `--start` or `--stop`, even `--start 0`, a tube that's left out is counted only from the stretch's start to its stop.
+- A pause is judged by the part of it that's in the stretch, but its reason gives its whole length. If it's the time from the run's last event to `--stop`, the reason says that the stop is past the run's end.
 - With `--tubes`, a pause is said to follow the last named event before it, by that event's number in the file.
 - A run's file mustn't change while it's being analyzed. If the part that's still to be read is cut off or put out of order, the program stops with a panic, and exits with 101.

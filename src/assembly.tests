@@ -52,8 +52,13 @@ pub fn record(arrivals: [Int], dead_time: Time, base: Width) -> Run {
   var ladder = Ladder(base, times[times.size - 1]), silences = Silences()
   ladder.add(times)
   silences.add(times)
-  pause = silences.pause().map(silence => {
-    Pause { silence, number: silence.after, at: times[silence.after - 1] }
+  pause = silences.pause(ladder.span).map(silence => {
+    Pause {
+      silence,
+      number: silence.after,
+      at: times[silence.after - 1],
+      until: times[silence.after],
+    }
   })
 
   Run { start: arrivals[0], events: times.size, ladder, pause }

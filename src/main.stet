@@ -78,7 +78,9 @@ claim before EventBuffer.tube_window(_, _, size, _) { size <= 8192 }
 
 // No decay constant is reported from a run with a pause, wherever it falls.
 claim before report.estimates(_) {
-  any Detector.count(_, _, _, _) returned made { not has_pause(made.ladder.times) }
+  any Detector.count(_, _, _, _) returned made {
+    not has_pause(made.ladder.times, made.ladder.span)
+  }
 }
 
 // Nor if a named tube falls silent.
@@ -102,9 +104,10 @@ claim before report.estimates(shown) {
 claim before report.reason(refusal) {
   any Detector.count(_, _, _, _) returned made {
     if refusal is :paused(named) {
-      has_pause(made.ladder.times) and is_longest(named.silence, made.ladder.times)
+      has_pause(made.ladder.times, made.ladder.span)
+        and is_longest(named.silence, made.ladder.times, made.ladder.span)
     } else {
-      not has_pause(made.ladder.times)
+      not has_pause(made.ladder.times, made.ladder.span)
     }
   }
 }

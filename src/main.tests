@@ -454,3 +454,43 @@ test "with either option, a tube that's left out is counted only inside the stre
   expect events == 0 or Stdout.out.contains("Tube 9: {events} events, left out")
   expect Stdout.out.contains("Tube 9") == (events > 0)
 }
+
+test "a stretch that starts or stops well inside a pause has no decay constant" {
+  stretch = each("--stop 4s", "--start 67s", "--start 2.138494967s")
+  expect fit_stretch("stretch-pause.run", stretch) == 1 and not Stdout.out.contains("alpha")
+  expect Log.lines == [paused + "66.581305191 s after event 1000, at 2.138494967 s"]
+}
+
+test "with tubes too, that's a pause, and not a tube that falls silent" {
+  expect fit_tubes_in("tubes-pause.run", "0-1:0", each("--stop 100s", "--start 1000s")) == 1
+  expect Log.lines == [paused + "1097.376599077 s after event 301, at 2.135028699 s"]
+}
+
+test "only the part of a pause that's in the stretch is judged" {
+  stretch = each("--stop 2.2s", "--start 68.7s", "--start 68.7s --stop 70.9s")
+  expect fit_stretch("stretch-pause.run", stretch) == 0 and Log.lines.is_empty()
+}
+
+test "a stop may be 200 mean silences past the run's end, and no more" {
+  // The events span 0.8 s. With 0.2 s more, the mean silence is 1 ms.
+  events = List.filled_by(1001, at => event(0, 77 + 800_000 * at))
+  (has_tubes, extra) = (each(false, true), each(0, 1))
+  stop = "--stop {1_000_000_000 + extra}ns"
+  if has_tubes {
+    with Acquisition = TubeRecording { events } {
+      expect fit_tubes_in("empty.run", "0:0", stop) == 1
+    }
+  } else {
+    timestamps = events.map(one => acquisition.time_of(one))
+    with Acquisition = Recording { timestamps } { expect fit_stretch("empty.run", stop) == 1 }
+  }
+
+  reason = if extra == 0 {
+    "the fitting range has fewer than three usable gate widths"
+  } else {
+    "--stop is past the run's end, which leaves a pause of 0.200000001 s after event 1001, at 0.8 s"
+  }
+
+  expect Stdout.out.starts_with("1001 events in 1")
+    and Log.lines == ["feynman: no decay constant: " + reason]
+}

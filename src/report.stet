@@ -4,6 +4,7 @@ import ./curve { Point }
 import ./dead_time { DeadTime, lost_by_tube }
 import ./fit { Estimate, Fit, NoFit }
 import ./run { Run }
+import ./silence { Pause }
 import ./tube { Tube }
 import ./verdict { Refusal }
 
@@ -52,14 +53,25 @@ pub const bias_caution = "the dead time is over 1% of 1 / alpha, "
 
 pub fn reason(refusal: Refusal) -> Text {
   match refusal {
-    :paused(pause) => "the run has a pause of {exact_decimal(pause.silence.length, 9)} s "
-      + "after event {pause.number}, at {exact_decimal(pause.at, 9)} s"
+    :paused(pause) => pause_reason(pause)
     :silent(tube) => "tube {tube.number} is silent for {exact_decimal(tube.silence, 9)} s"
     :no_fit(no_fit) => no_fit_reason(no_fit)
     :starts_late =>
       "the narrowest fitted width is more than twice 1 / alpha, " + "so start the range lower"
     :too_few_chains => "the run holds too few chains, so take a longer one"
   }
+}
+
+// The whole of a pause is given, even if the stretch has only a part, so that it shows where to
+// cut.
+fn pause_reason(pause: Pause) -> Text {
+  (cause, length) = match pause.until {
+    some(next) => ("the run has", next - pause.at)
+    none => ("--stop is past the run's end, which leaves", pause.silence.length)
+  }
+
+  "{cause} a pause of {exact_decimal(length, 9)} s "
+    + "after event {pause.number}, at {exact_decimal(pause.at, 9)} s"
 }
 
 fn no_fit_reason(no_fit: NoFit) -> Text {

@@ -72,9 +72,15 @@ pub spec fn skipped_by(stretch: Stretch, timestamps: [Timestamp]) -> Int {
   if stretch == whole_file { 0 } else { events_before(timestamps, start_of(stretch, timestamps)) }
 }
 
-// Whether the pause has the time of the run's event of this number, counting from 1.
+// Whether the pause has the times of the run's event of this number, counting from 1, and the next.
 pub spec fn is_placed(pause: Pause, number: Int, timestamps: [Timestamp]) -> Bool {
-  1 <= number <= timestamps.size and pause.at == timestamps[number - 1] - timestamps[0]
+  1 <= number <= timestamps.size
+    and pause.at == timestamps[number - 1] - timestamps[0]
+    and if pause.until is some(time) {
+      number < timestamps.size and time == timestamps[number] - timestamps[0]
+    } else {
+      number == timestamps.size
+    }
 }
 
 pub type WindowSize = Size where it >= 1
@@ -96,9 +102,12 @@ pub fn count(
   }
 
   // A pause is found if those events have one, and only then.
-  claim if succeeds { (result.pause is not none) == has_pause(result.ladder.times) }
+  claim if succeeds {
+    (result.pause is not none) == has_pause(result.ladder.times, result.ladder.span)
+  }
+
   claim if succeeds and result.pause is some(pause) {
-    is_longest(pause.silence, result.ladder.times)
+    is_longest(pause.silence, result.ladder.times, result.ladder.span)
   }
 
   // It has the number and the time of the event before it.
@@ -147,7 +156,8 @@ pub fn count(
   }
 
   check_events(silences.events, ladder)
-  pause = silences.pause().map(silence => place(silence, buffer, skipped + silence.after, first))
+  pause = silences.pause(bounds.span)
+    .map(silence => place(silence, buffer, skipped + silence.after, first))
   Run { start: bounds.start, events: silences.events, ladder, pause }
 }
 
@@ -170,7 +180,9 @@ pub fn check_events(events: Size, ladder: Ladder) {
 
 // Finds a silence in the file, given the number of the event before it.
 fn place(silence: Silence, buffer: EventBuffer, number: Size, first: Timestamp) -> Pause {
-  Pause { silence, number, at: buffer.window(number - 1, 1, first)[0] - first }
+  around = buffer.window(number - 1, min(2, buffer.size() - number + 1), first)
+  times = since(first, around)
+  Pause { silence, number, at: times[0], until: times.get(1) }
 }
 
 pub fn since(start: Timestamp, window: [Timestamp]) -> List<Time> {

@@ -1,28 +1,44 @@
-// Looks for a pause in a run. A silence is the time between two successive events.
+// Looks for a pause in a stretch. A silence is the time between two successive events, or between
+// an end of the stretch and the event that's nearest to it.
 import ./gates { Time }
 
 pub data Silence {
   length: Time,
-  after: Size,  // The number of the event that it follows, counting from 1.
+  after: Size,  // How many of the stretch's events are before it.
 }
 
-// A silence that's too long, and where to find it.
+// A silence that's too long, and where to find it. Its times count from the run's first event, and
+// the events around it may be outside the stretch.
 pub data Pause {
   silence: Silence,
   number: Size,  // Of the event before it, among all the file's.
-  at: Time,      // That event's time, since the run's first.
+  at: Time,      // That event's time.
+  until: Time?,  // The next event's, or none if the run has ended.
+}
+
+// The length of the silence that has this many events before it.
+spec fn silence_after(events: Int, times: [Time], span: Int) -> Int {
+  (times.get(events) else span) - (times.get(events - 1) else 0)
 }
 
 // Whether some silence is more than 200 times the mean, which is the span over the number of events
 // less one.
-pub spec fn has_pause(times: [Time]) -> Bool {
-  any i in 1..times.size {
-    (times[i] - times[i - 1]) * (times.size - 1) > 200 * (times[times.size - 1] - times[0])
+pub spec fn has_pause(times: [Time], span: Int) -> Bool {
+  any i in 0..=times.size {
+    silence_after(i, times, span) * (times.size - 1) > 200 * span
   }
 }
 
 // Whether this is the longest silence, and the earliest of those that are as long.
-pub spec fn is_longest(silence: Silence, times: [Time]) -> Bool {
+pub spec fn is_longest(silence: Silence, times: [Time], span: Int) -> Bool {
+  silence.after <= times.size
+    and silence.length == silence_after(silence.after, times, span)
+    and (every i in 0..silence.after { silence_after(i, times, span) < silence.length })
+    and every i in 0..=times.size { silence_after(i, times, span) <= silence.length }
+}
+
+// The same, of the silences between two events.
+spec fn is_longest_between(silence: Silence, times: [Time]) -> Bool {
   1 <= silence.after < times.size
     and silence.length == times[silence.after] - times[silence.after - 1]
     and (every i in 1..silence.after { times[i] - times[i - 1] < silence.length })
@@ -39,7 +55,7 @@ pub type Silences {
 }
   claim @events == @times.size
   claim if @events > 0 { @first == @times[0] and @latest == @times[@events - 1] }
-  claim if @longest is some(silence) { is_longest(silence, @times) } else { @events < 2 }
+  claim if @longest is some(silence) { is_longest_between(silence, @times) } else { @events < 2 }
 
 pub fn Silences.new() -> Silences { Silences {} }
 
@@ -71,11 +87,16 @@ pub fn is_too_long(length: Time, events: Size, span: Int) -> Bool {
   i128(length) * (events - 1) > i128(span) * max_means
 }
 
-// Returns the longest silence, if it's a pause.
-pub fn Silences.pause(self) -> Silence? {
-  claim (result is not none) == has_pause(@times)
-  claim if result is some(pause) { is_longest(pause, @times) }
+// Returns the longest silence in a span that begins at 0, if it's a pause.
+pub fn Silences.pause(self, span: Time) -> Silence? {
+  claim (result is not none) == has_pause(@times, span)
+  claim if result is some(pause) { is_longest(pause, @times, span) }
 
-  longest = try @longest
-  if is_too_long(longest.length, @events, @latest - @first) { longest } else { none }
+  var longest = try @longest
+  if @first >= longest.length { longest = Silence { length: @first, after: 0 } }
+  if span - @latest > longest.length {
+    longest = Silence { length: span - @latest, after: @events }
+  }
+
+  if is_too_long(longest.length, @events, span) { longest } else { none }
 }

@@ -3,7 +3,7 @@ fn pause_among(lengths: [Int], batch_size: Size) -> Silence? {
   var times: List<Time> = [0], silences = Silences()
   for length in lengths { times.push(times[times.size - 1] + length) }
   for batch in times.chunks(batch_size) { silences.add(batch) }
-  silences.pause()
+  silences.pause(silences.latest)
 }
 
 type Place = Int where 0 <= it < 700
@@ -28,4 +28,12 @@ test "a silence as long as the whole span is a pause from 202 events on" {
 
 test "a run with no span has no pause" {
   expect pause_among(List.filled(each(0, 1, 300), 0), 7) is none
+}
+
+test "the silences at a stretch's ends count too, and the earliest of equal ones is given" {
+  (leading, middle, trailing, after) =
+    each((9, 8, 8, 0), (9, 9, 9, 0), (8, 9, 9, 500), (8, 8, 9, 1000))
+  var silences = Silences()
+  silences.add(List.filled(500, Time(leading)) + List.filled(500, Time(leading + middle)))
+  expect silences.pause(leading + middle + trailing) == Silence { length: 9, after }
 }

@@ -1,6 +1,6 @@
 // Makes a run of the named tubes' events, from a buffer that may hold other tubes' too.
 import ./acquisition { Event, EventBuffer, Timestamp, serves_tubes, time_of, tube_of }
-import ./gates { Width }
+import ./gates { Time, Width }
 import ./ladder { Ladder }
 import ./run {
   Run, Unusable, WindowSize, bounds_of, check_events, is_placed, is_run_of, is_too_short, since,
@@ -68,9 +68,12 @@ pub fn count(
   claim before EventBuffer.tube_window(_, _, size, _) { size <= window_size }
 
   // A pause is found if the run's events have one, and only then.
-  claim if succeeds { (result.pause is not none) == has_pause(result.ladder.times) }
+  claim if succeeds {
+    (result.pause is not none) == has_pause(result.ladder.times, result.ladder.span)
+  }
+
   claim if succeeds and result.pause is some(pause) {
-    is_longest(pause.silence, result.ladder.times)
+    is_longest(pause.silence, result.ladder.times, result.ladder.span)
   }
 
   // It has the time of the event before it, whose number counts every event in the file.
@@ -149,7 +152,7 @@ pub fn count(
   }
 
   check_events(silences.events, ladder)
-  pause = silences.pause().map(silence => {
+  pause = silences.pause(bounds.span).map(silence => {
     place(silence, buffer, list, skipped + silence.after, first, window_size)
   })
 
@@ -171,8 +174,8 @@ fn find_ends(
 
   first_at = find_named(buffer, list, 0, window_size) else return (0, 0)
   last_at = find_last_named(buffer, list, window_size) else panic("the file has changed")
-  first = time_of(buffer.tube_window(first_at, 1, 0)[0])
-  (first, time_of(buffer.tube_window(last_at, 1, first)[0]))
+  first = time_at(buffer, first_at, 0)
+  (first, time_at(buffer, last_at, first))
 }
 
 // Finds a silence in the file, given how many of the named tubes' events are before it.
@@ -185,8 +188,14 @@ fn place(
   window_size: WindowSize,
 ) -> Pause {
   position = find_named(buffer, list, before - 1, window_size) else panic("the file has changed")
-  at = time_of(buffer.tube_window(position, 1, first)[0]) - first
-  Pause { silence, number: position + 1, at }
+  at = time_at(buffer, position, first) - first
+  next = find_named(buffer, list, before, window_size)
+  until = next.map(later => Time(time_at(buffer, later, first) - first))
+  Pause { silence, number: position + 1, at, until }
+}
+
+fn time_at(buffer: EventBuffer, position: Size, earliest: Timestamp) -> Timestamp {
+  time_of(buffer.tube_window(position, 1, earliest)[0])
 }
 
 fn add_to_tubes(edit tubes: [Tube], window: [Event], list: ProofOnly<TubeList>) {
