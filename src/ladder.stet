@@ -28,14 +28,26 @@ spec fn is_tally_of(tally: Tally, times: [Time], latest: Int) -> Bool {
     and tally.open.index * tally.width <= latest
 }
 
+// Whether two gates of this width fit in the span and one in the limit, but not if it's doubled.
+pub spec fn is_widest(width: Int, span: Int, limit: Int) -> Bool {
+  2 * width <= span and width <= limit and (span < 4 * width or limit < 2 * width)
+}
+
 // The widths double for as long as two gates fit, which is the fewest that have a variance.
-pub fn Ladder.new(base: Width, span: Time) -> Ladder {
+// None is wider than `limit`.
+pub fn Ladder.new(base: Width, span: Time, limit: Time = Int.max_value()) -> Ladder {
   claim result.span == span and result.latest == 0 and result.times.is_empty()
-  claim if result.tallies.first() is some(first) { first.width == base } else { 2 * base > span }
-  claim if result.tallies.last() is some(last) { 2 * last.width <= span < 4 * last.width }
+  claim if result.tallies.first() is some(first) {
+    first.width == base
+  } else {
+    2 * base > span or base > limit
+  }
+
+  claim if result.tallies.last() is some(last) { is_widest(last.width, span, limit) }
+  claim every tally in result.tallies { tally.width <= limit }
 
   var tallies = List<Tally>(), width = base
-  while width <= span / 2 {
+  while width <= min(span / 2, limit) {
     tallies.push(Tally(width, span))
     width *= 2
   }

@@ -1,7 +1,7 @@
 // Takes the events of a stretch of a run from the buffer to the ladder, a window at a time.
 import ./acquisition { EventBuffer, Timestamp, serves }
 import ./gates { Time, Width, events_before }
-import ./ladder { Ladder }
+import ./ladder { Ladder, is_widest }
 import ./silence { Pause, Silence, Silences, has_pause, is_longest }
 import ./stretch { Bounds, Stretch, inside, span_of, start_of, stop_of, whole_file }
 import ./tube { SilentTube, Tube, falls_silent, find_silent, is_longest_silence }
@@ -65,6 +65,14 @@ pub spec fn is_run_of(run: Run, stretch: Stretch, timestamps: [Timestamp]) -> Bo
 
 pub spec fn is_too_short(stretch: Stretch, timestamps: [Timestamp], base: Int) -> Bool {
   stop_of(stretch, timestamps) - start_of(stretch, timestamps) < 2 * base
+    or span_of(timestamps) < base
+}
+
+// No gate is wider than the whole run, however late the stop is. Up to that, none is missing.
+pub spec fn has_widths_for(ladder: Ladder, timestamps: [Timestamp]) -> Bool {
+  (every tally in ladder.tallies { tally.width <= span_of(timestamps) })
+    and ladder.tallies.last() is some(widest)
+    and is_widest(widest.width, ladder.span, span_of(timestamps))
 }
 
 // How many of the run's events are before the stretch.
@@ -124,7 +132,12 @@ pub fn count(
   }
 
   claim if succeeds and result.ladder.tallies.last() is some(widest) {
-    2 * widest.width <= result.ladder.span < 4 * widest.width
+    2 * widest.width <= result.ladder.span
+      and if stretch.stop is none { result.ladder.span < 4 * widest.width }
+  }
+
+  claim every timestamps: List<Timestamp> {
+    if succeeds and serves(buffer, timestamps) { has_widths_for(result.ladder, timestamps) }
   }
 
   // A run is only refused for the reason that's given.
@@ -139,7 +152,7 @@ pub fn count(
   last = if total == 0 { 0 } else { buffer.window(total - 1, 1, first)[0] }
 
   bounds = bounds_of(stretch, first, last, base)
-  var ladder = Ladder(base, bounds.span)
+  var ladder = Ladder(base, bounds.span, last - first)
   var silences = Silences(), start = 0, skipped = 0, latest: Timestamp = first
   while start < total {
     invariant silences.times == ladder.times
@@ -173,9 +186,9 @@ pub fn bounds_of(stretch: Stretch, first: Timestamp, last: Timestamp, base: Widt
 
 // A count rate needs two events, and an excess needs one. The widest gates cover the least.
 pub fn check_events(events: Size, ladder: Ladder) {
-  if events < 2 or ladder.tallies[ladder.tallies.size - 1].events == 0 {
-    fail Unusable.too_few_events
-  }
+  if events < 2 { fail Unusable.too_few_events }
+  widest = ladder.tallies.last() else fail Unusable.too_short  // The whole run is under one gate.
+  if widest.events == 0 { fail Unusable.too_few_events }
 }
 
 // Finds a silence in the file, given the number of the event before it.

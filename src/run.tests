@@ -98,6 +98,13 @@ test "a stretch may reach past the clock's last tick" {
   expect count_file("longest.run", 1, latest - 2, none).events == 2
 }
 
+test "no gate is wider than the whole run, however late the stop is" {
+  expect count_file("small.run", 11, none, 1000).ladder.tallies.map(tally => tally.width)
+    == [11, 22, 44]
+  expect count_file("small.run", 55, none, 1000).ladder.tallies.map(tally => tally.width) == [55]
+  expect count_file("small.run", 56, none, 1000) fails :too_short
+}
+
 // Stands in for a run that's too long to keep in testdata/, with an event every microsecond.
 type Pulser { events: Size }
 

@@ -3,8 +3,8 @@ import ./acquisition { Event, EventBuffer, Timestamp, serves_tubes, time_of, tub
 import ./gates { Time, Width }
 import ./ladder { Ladder }
 import ./run {
-  Run, Unusable, WindowSize, bounds_of, check_events, is_placed, is_run_of, is_too_short, since,
-  skipped_by,
+  Run, Unusable, WindowSize, bounds_of, check_events, has_widths_for, is_placed, is_run_of,
+  is_too_short, since, skipped_by,
 }
 import ./silence { Pause, Silence, Silences, has_pause, is_longest }
 import ./stretch { Stretch, inside }
@@ -91,7 +91,14 @@ pub fn count(
   }
 
   claim if succeeds and result.ladder.tallies.last() is some(widest) {
-    2 * widest.width <= result.ladder.span < 4 * widest.width
+    2 * widest.width <= result.ladder.span
+      and if stretch.stop is none { result.ladder.span < 4 * widest.width }
+  }
+
+  claim every events: List<Event> {
+    if succeeds and serves_tubes(buffer, events) {
+      has_widths_for(result.ladder, times_named(events, list))
+    }
   }
 
   // A run is only refused for the reason that's given.
@@ -105,7 +112,7 @@ pub fn count(
   if buffer.find_disorder() is some(position) { fail Unusable.out_of_order(position) }
   (first, last) = find_ends(buffer, list, window_size)
   bounds = bounds_of(stretch, first, last, base)
-  var ladder = Ladder(base, bounds.span)
+  var ladder = Ladder(base, bounds.span, last - first)
 
   total = buffer.size()
   var tubes = list.dead_times.map(dead_time => Tube(dead_time))

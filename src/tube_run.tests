@@ -102,10 +102,15 @@ test "any stretch has just its own events" (
   }
 
   times = named.filter(time => from <= time <= to).map(time => gates.Time(time - from))
-  var plain = Ladder(1, to - from)
+  var plain = Ladder(1, to - from, (named.last() else 0) - (named.first() else 0))
   plain.add(times)
   if times.size < 2 or plain.tallies.any(tally => tally.events == 0) {
     expect count_events(events, "0:0,2:0", stretch, size) fails :too_few_events
+    return
+  }
+
+  if plain.tallies.is_empty() {
+    expect count_events(events, "0:0,2:0", stretch, size) fails :too_short
     return
   }
 
