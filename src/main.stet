@@ -153,6 +153,10 @@ fn analyze(buffer: EventBuffer, options: Options, detector: Detector) -> u8 {
       and options.asks_for(part)
   }
 
+  claim before report.summary(shown, _) {
+    any Detector.count(_, _, _, _) returned made { identical(shown, made) }
+  }
+
   claim before curve.points(ladder, given) {
     any Detector.count(_, _, _, _) returned made {
       identical(ladder, made.ladder)

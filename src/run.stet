@@ -1,9 +1,11 @@
 // Takes the events of a stretch of a run from the buffer to the ladder, a window at a time.
 import ./acquisition { EventBuffer, Timestamp, serves }
-import ./gates { Time, Width, events_before }
+import ./gates { Time, Width }
 import ./ladder { Ladder, is_widest }
 import ./silence { Pause, Silence, Silences, has_pause, is_longest }
-import ./stretch { Bounds, Stretch, inside, span_of, start_of, stop_of, whole_file }
+import ./stretch {
+  Bounds, Stretch, inside, keeps_middle, skipped_by, span_of, start_of, stop_of, whole_file,
+}
 import ./tube { SilentTube, Tube, falls_silent, find_silent, is_longest_silence }
 
 // What was counted in the stretch. The later stages take it for the whole run.
@@ -68,16 +70,43 @@ pub spec fn is_too_short(stretch: Stretch, timestamps: [Timestamp], base: Int) -
     or span_of(timestamps) < base
 }
 
+// Whether the stretch has fewer than two events, or none in the gates of a widest width.
+pub spec fn has_too_few(stretch: Stretch, timestamps: [Timestamp]) -> Bool {
+  own = inside(timestamps, stretch, timestamps)
+  start = start_of(stretch, timestamps)
+  span = stop_of(stretch, timestamps) - start
+  own.size < 2 or any width: Width {
+    is_widest(width, span, span_of(timestamps))
+      and every time in own { time - start >= span / width * width }
+  }
+}
+
+pub proof fn empty_gates_mean_too_few(ladder: Ladder, stretch: Stretch, timestamps: [Timestamp]) {
+  require ladder.span == stop_of(stretch, timestamps) - start_of(stretch, timestamps),
+    ladder.times
+      == inside(timestamps, stretch, timestamps).map(time => time - start_of(stretch, timestamps))
+  claim if has_widths_for(ladder, timestamps) and ladder.tallies.last()?.events == 0 {
+    has_too_few(stretch, timestamps)
+  }
+
+  if ladder.tallies.last() is some(widest) and widest.events == 0 {
+    prove every time in ladder.times { time >= ladder.span / widest.width * widest.width }
+    prove every time in inside(timestamps, stretch, timestamps) {
+      time - start_of(stretch, timestamps) >= ladder.span / widest.width * widest.width
+    }
+  }
+}
+
+// Whether there's a count rate, and a mean count to divide the widest gates' variance by.
+pub spec fn has_enough(run: Run) -> Bool {
+  run.events >= 2 and run.ladder.tallies.last() is some(widest) and widest.events > 0
+}
+
 // No gate is wider than the whole run, however late the stop is. Up to that, none is missing.
 pub spec fn has_widths_for(ladder: Ladder, timestamps: [Timestamp]) -> Bool {
   (every tally in ladder.tallies { tally.width <= span_of(timestamps) })
     and ladder.tallies.last() is some(widest)
     and is_widest(widest.width, ladder.span, span_of(timestamps))
-}
-
-// How many of the run's events are before the stretch.
-pub spec fn skipped_by(stretch: Stretch, timestamps: [Timestamp]) -> Int {
-  if stretch == whole_file { 0 } else { events_before(timestamps, start_of(stretch, timestamps)) }
 }
 
 // Whether the pause has the times of the run's event of this number, counting from 1, and the next.
@@ -146,6 +175,12 @@ pub fn count(
     if fails :too_short and serves(buffer, timestamps) { is_too_short(stretch, timestamps, base) }
   }
 
+  claim every timestamps: List<Timestamp> {
+    if fails :too_few_events and serves(buffer, timestamps) { has_too_few(stretch, timestamps) }
+  }
+
+  claim if succeeds { has_enough(result) }
+
   if buffer.find_disorder() is some(position) { fail Unusable.out_of_order(position) }
   total = buffer.size()
   first = if total == 0 { 0 } else { buffer.window(0, 1, 0)[0] }
@@ -156,16 +191,45 @@ pub fn count(
   var silences = Silences(), start = 0, skipped = 0, latest: Timestamp = first
   while start < total {
     invariant silences.times == ladder.times
+    invariant first <= latest and (ladder.latest == 0 or bounds.start + ladder.latest <= latest)
+    invariant every timestamps: List<Timestamp> {
+      if serves(buffer, timestamps) {
+        start <= timestamps.size
+          and ladder.times == bounds.kept(timestamps[..start]).map(time => time - bounds.start)
+          and skipped == bounds.skipped(timestamps[..start])
+      }
+    }
 
     size = min(window_size, total - start)
     window = buffer.window(start, size, latest)
     (from, to) = bounds.find_in(window, time => time)
+    prove from <= to and bounds.separates(window[..from], window[from..to], window[to..])
+    prove every timestamps: List<Timestamp> {
+      if serves(buffer, timestamps) {
+        bounds.kept(timestamps[..start + size])
+            == bounds.kept(timestamps[..start]) + window[from..to]
+          and bounds.skipped(timestamps[..start + size]) == skipped + from
+      }
+    } by {
+      keeps_middle(bounds, timestamps[..start], window[..from], window[from..to], window[to..])
+      prove timestamps[..start + size]
+        == timestamps[..start] + window[..from] + window[from..to] + window[to..]
+    }
+
     times = since(bounds.start, window[from..to])
     ladder.add(times)
     silences.add(times)
     skipped += from
     latest = window[size - 1]
     start += size
+  }
+
+  prove every timestamps: List<Timestamp> {
+    if serves(buffer, timestamps) and ladder.tallies.last()?.events == 0 {
+      has_too_few(stretch, timestamps)
+    }
+  } by {
+    empty_gates_mean_too_few(ladder, stretch, timestamps)
   }
 
   check_events(silences.events, ladder)

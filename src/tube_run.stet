@@ -3,11 +3,11 @@ import ./acquisition { Event, EventBuffer, Timestamp, serves_tubes, time_of, tub
 import ./gates { Time, Width }
 import ./ladder { Ladder }
 import ./run {
-  Run, Unusable, WindowSize, bounds_of, check_events, has_widths_for, is_placed, is_run_of,
-  is_too_short, since, skipped_by,
+  Run, Unusable, WindowSize, bounds_of, check_events, empty_gates_mean_too_few, has_enough,
+  has_too_few, has_widths_for, is_placed, is_run_of, is_too_short, since,
 }
 import ./silence { Pause, Silence, Silences, has_pause, is_longest }
-import ./stretch { Stretch, inside }
+import ./stretch { Bounds, Stretch, inside, keeps_middle, skipped_by }
 import ./tube { Tube }
 import ./tube_list { TubeList }
 
@@ -109,6 +109,14 @@ pub fn count(
     }
   }
 
+  claim every events: List<Event> {
+    if fails :too_few_events and serves_tubes(buffer, events) {
+      has_too_few(stretch, times_named(events, list))
+    }
+  }
+
+  claim if succeeds { has_enough(result) }
+
   if buffer.find_disorder() is some(position) { fail Unusable.out_of_order(position) }
   (first, last) = find_ends(buffer, list, window_size)
   bounds = bounds_of(stretch, first, last, base)
@@ -122,12 +130,12 @@ pub fn count(
     invariant follow(tubes, list) and named_events(tubes) == silences.events
     invariant every events: List<Event> {
       if serves_tubes(buffer, events) {
-        run = times_named(events, list)
         start <= events.size
-          and ladder.times == inside(times_named(events[..start], list), stretch, run)
-            .map(time => time - bounds.start)
+          and ladder.times
+            == bounds.kept(times_named(events[..start], list)).map(time => time - bounds.start)
+          and skipped == bounds.skipped(times_named(events[..start], list))
           and every number, tube in tubes {
-            tube.silences.times == inside(times_from(events[..start], number), stretch, run)
+            tube.silences.times == bounds.kept(times_from(events[..start], number))
           }
       }
     }
@@ -138,9 +146,25 @@ pub fn count(
     add_to_tubes(edit tubes, window[from..to], proof_only(list))
     prove every events: List<Event> {
       if serves_tubes(buffer, events) {
-        every number in 0..256 {
-          times_from(events[..start + size], number)
-            == times_from(events[..start], number) + times_from(window, number)
+        gains(
+          bounds,
+          list,
+          events[..start],
+          events[..start + size],
+          window[..from],
+          window[from..to],
+        )
+      }
+    } by {
+      gains_middle(bounds, list, events[..start], window[..from], window[from..to], window[to..])
+      prove events[..start + size]
+        == events[..start] + window[..from] + window[from..to] + window[to..]
+    }
+
+    prove every events: List<Event> {
+      if serves_tubes(buffer, events) {
+        every number, tube in tubes {
+          tube.silences.times == bounds.kept(times_from(events[..start + size], number))
         }
       }
     }
@@ -153,9 +177,17 @@ pub fn count(
     times = since(bounds.start, named)
     ladder.add(times)
     silences.add(times)
-    skipped += window[..from].count(event => list.has(tube_of(event)))
+    skipped += count_named(window[..from], list)
     latest = time_of(window[size - 1])
     start += size
+  }
+
+  prove every events: List<Event> {
+    if serves_tubes(buffer, events) and ladder.tallies.last()?.events == 0 {
+      has_too_few(stretch, times_named(events, list))
+    }
+  } by {
+    empty_gates_mean_too_few(ladder, stretch, times_named(events, list))
   }
 
   check_events(silences.events, ladder)
@@ -164,6 +196,70 @@ pub fn count(
   })
 
   Run { start: bounds.start, events: silences.events, ladder, pause, tubes }
+}
+
+// Whether going from `done` to `all` skips the events in `before`, and keeps just those in `own`.
+spec fn gains(
+  bounds: Bounds,
+  list: TubeList,
+  done: [Event],
+  all: [Event],
+  before: [Event],
+  own: [Event],
+) -> Bool {
+  bounds.kept(times_named(all, list))
+      == bounds.kept(times_named(done, list)) + times_named(own, list)
+    and bounds.skipped(times_named(all, list))
+      == bounds.skipped(times_named(done, list)) + times_named(before, list).size
+    and every number in 0..256 {
+      bounds.kept(times_from(all, number))
+        == bounds.kept(times_from(done, number)) + times_from(own, number)
+    }
+}
+
+spec fn times_of(events: [Event]) -> [Timestamp] { events.map(event => time_of(event)) }
+
+proof fn gains_middle(
+  bounds: Bounds,
+  list: TubeList,
+  done: [Event],
+  before: [Event],
+  own: [Event],
+  after: [Event],
+) {
+  require bounds.separates(times_of(before), times_of(own), times_of(after))
+  claim gains(bounds, list, done, done + before + own + after, before, own)
+
+  spec all = done + before + own + after
+  prove times_named(all, list)
+    == times_named(done, list)
+      + times_named(before, list)
+      + times_named(own, list)
+      + times_named(after, list)
+  keeps_middle(
+    bounds,
+    times_named(done, list),
+    times_named(before, list),
+    times_named(own, list),
+    times_named(after, list),
+  )
+  prove every number in 0..256 {
+    bounds.kept(times_from(all, number))
+      == bounds.kept(times_from(done, number)) + times_from(own, number)
+  } by {
+    prove times_from(all, number)
+      == times_from(done, number)
+        + times_from(before, number)
+        + times_from(own, number)
+        + times_from(after, number)
+    keeps_middle(
+      bounds,
+      times_from(done, number),
+      times_from(before, number),
+      times_from(own, number),
+      times_from(after, number),
+    )
+  }
 }
 
 // Returns the named tubes' first and last timestamps, which are 0 if they have none.
@@ -194,11 +290,41 @@ fn place(
   first: Timestamp,
   window_size: WindowSize,
 ) -> Pause {
+  claim result.silence == silence and every events: List<Event> {
+    if serves_tubes(buffer, events) and times_named(events, list).first() == first {
+      is_named_at(events, list, result.number - 1, before - 1)
+        and is_placed(result, before, times_named(events, list))
+    }
+  }
+
   position = find_named(buffer, list, before - 1, window_size) else panic("the file has changed")
   at = time_at(buffer, position, first) - first
   next = find_named(buffer, list, before, window_size)
   until = next.map(later => Time(time_at(buffer, later, first) - first))
+  prove every events: List<Event> {
+    if serves_tubes(buffer, events) {
+      times_named(events, list).get(before - 1) == time_of(events[position])
+        and if next is some(later) {
+          times_named(events, list).get(before) == time_of(events[later])
+        }
+    }
+  } by {
+    has_time_at(events, list, position, before - 1)
+    if next is some(later) { has_time_at(events, list, later, before) }
+  }
+
   Pause { silence, number: position + 1, at, until }
+}
+
+proof fn has_time_at(events: [Event], list: TubeList, position: Int, before: Int) {
+  require is_named_at(events, list, position, before)
+  claim times_named(events, list).get(before) == time_of(events[position])
+
+  prove events == events[..position] + [events[position]] + events[position + 1..]
+  prove times_named(events, list)
+    == times_named(events[..position], list)
+      + [time_of(events[position])]
+      + times_named(events[position + 1..], list)
 }
 
 fn time_at(buffer: EventBuffer, position: Size, earliest: Timestamp) -> Timestamp {
@@ -214,6 +340,12 @@ fn add_to_tubes(edit tubes: [Tube], window: [Event], list: ProofOnly<TubeList>) 
   }
 
   for event in window { tubes[tube_of(event)].add(time_of(event)) }
+}
+
+fn count_named(window: [Event], list: TubeList) -> Size {
+  claim result == times_named(window, list).size
+
+  window.count(event => list.has(tube_of(event)))
 }
 
 fn named_times(window: [Event], list: TubeList) -> List<Timestamp> {
