@@ -88,13 +88,6 @@ pub proof fn empty_gates_mean_too_few(ladder: Ladder, stretch: Stretch, timestam
   claim if has_widths_for(ladder, timestamps) and ladder.tallies.last()?.events == 0 {
     has_too_few(stretch, timestamps)
   }
-
-  if ladder.tallies.last() is some(widest) and widest.events == 0 {
-    prove every time in ladder.times { time >= ladder.span / widest.width * widest.width }
-    prove every time in inside(timestamps, stretch, timestamps) {
-      time - start_of(stretch, timestamps) >= ladder.span / widest.width * widest.width
-    }
-  }
 }
 
 // Whether there's a count rate, and a mean count to divide the widest gates' variance by.

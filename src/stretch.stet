@@ -106,8 +106,6 @@ pub proof fn keeps_middle(
   claim bounds.kept(done + before + own + after) == bounds.kept(done) + own
   claim bounds.skipped(done + before + own + after) == bounds.skipped(done) + before.size
 
-  prove bounds.kept(before).is_empty() and bounds.kept(after).is_empty()
-  prove bounds.kept(own) == own
   prove bounds.skipped(before) == before.size
     and bounds.skipped(own) == 0
     and bounds.skipped(after) == 0

@@ -127,6 +127,8 @@ pub fn count(
   var silences = Silences(), start = 0, skipped = 0, latest: Timestamp = 0
   while start < total {
     invariant silences.times == ladder.times
+
+    // The named tubes have had just the events that the ladder has.
     invariant follow(tubes, list) and named_events(tubes) == silences.events
     invariant every events: List<Event> {
       if serves_tubes(buffer, events) {
@@ -231,11 +233,6 @@ proof fn gains_middle(
   claim gains(bounds, list, done, done + before + own + after, before, own)
 
   spec all = done + before + own + after
-  prove times_named(all, list)
-    == times_named(done, list)
-      + times_named(before, list)
-      + times_named(own, list)
-      + times_named(after, list)
   keeps_middle(
     bounds,
     times_named(done, list),
@@ -321,10 +318,6 @@ proof fn has_time_at(events: [Event], list: TubeList, position: Int, before: Int
   claim times_named(events, list).get(before) == time_of(events[position])
 
   prove events == events[..position] + [events[position]] + events[position + 1..]
-  prove times_named(events, list)
-    == times_named(events[..position], list)
-      + [time_of(events[position])]
-      + times_named(events[position + 1..], list)
 }
 
 fn time_at(buffer: EventBuffer, position: Size, earliest: Timestamp) -> Timestamp {
