@@ -1,7 +1,7 @@
 # Notes
 
 ## Open questions
-- **Is a long silence at a stretch's end a pause?** The ticket doesn't say what happens if `--start` or `--stop` falls inside a pause, or `--stop` is well past the run's last event. The empty gates add to Y just as a pause's do, and can give a wrong alpha. So rules 7 and 9 are kept: the silences from the start to the stretch's first event, and from its last event to the stop, count like any other.
+- **Is a long silence at a stretch's end a pause?** The ticket doesn't say what happens if `--start` or `--stop` falls inside a pause, or `--stop` is well past the run's last event. The empty gates add to Y just as a pause's do, and can give a wrong alpha: README.md's first example with `--stop 600s` would give 41.8 +/- 3.9 in place of 500. So rules 7 and 9 are kept: the silences from the start to the stretch's first event, and from its last event to the stop, count like any other.
 - **May a stretch have gates that are wider than the whole run?** A `--stop` that's far past the last event would give it some. Rule 4 is kept, so those widths are left out, though a stretch of equal length in a longer run would have them.
 
 ## Rules that must always hold

@@ -46,6 +46,25 @@ pause 594182 300 > paused.run
 expect_exit 1 paused.run
 expect_text err 'no decay constant: the run has a pause of 300.00035521 s after event 594182, at 149.999366225 s'
 
+# Each command in README.md on getting round a pause prints the line that's shown under it.
+grep -A1 '^    tmp/main tmp/paused.run ' "$(dirname "$0")/../README.md" | grep '^    ' > examples
+test "$(wc -l < examples)" = 8
+while read -r _ _ options && read -r shown; do
+  code=0
+  "$PROGRAM" paused.run $options > out 2>&1 || code=$?
+  expect_text out "$shown"
+  case $shown in alpha*) test "$code" = 0 ;; *) test "$code" = 1 ;; esac
+done < examples
+
+# A stretch from one event to another gives what cutting the file by hand does.
+head -c $((594182 * 8)) paused.run > before.run
+tail -c +$((594182 * 8 + 1)) paused.run > after.run
+options='--gate 4us --dead-time 2us --fit-from 16us --fit-to 50ms'
+expect_exit 0 before.run
+"$PROGRAM" paused.run $options --stop 149.999366225s | cmp - out
+expect_exit 0 after.run
+"$PROGRAM" paused.run $options --start 449.999721435s | cmp - out
+
 # The first timestamp is an hour before the rest.
 pause 1 3600 > stray.run
 expect_exit 1 stray.run
