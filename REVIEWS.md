@@ -34,3 +34,31 @@ README.md names each of these gaps or gives the rule behind it. Each gave exit c
 - **Dead time can bias Y_infinity by many errors without the caution, where chains are long.** With a Y_infinity of 20 and a dead time of 0.5% of 1 / alpha, it came out 13% and 8 errors low. With 15 tubes that were each dead for 8% of 1 / alpha, it was 13% and 7 errors low.
 - **A wrong dead time passes more easily if the range starts wider,** which is README.md's advice after a miss. demo.run with `--dead-time 6us` is refused from 256 us, but from 1 ms it gives 530.9 +/- 8.4. With `10us`, it gives 556.1 +/- 8.7. Without `--tubes`, no shortest interval is shown to check it by.
 - **A `--stop` a little past a small run's end lowers alpha.** In 200 runs of 20 s and 2,000 events, `--stop 21.8s` always passed, and moved the mean from 512 to 431, which is about one error. This bears on NOTES.md's first open question.
+
+## 2027-01-07, of a404387
+The code is the same as in the review above, so its two bugs are still open. This one looked elsewhere.
+
+### Tried
+- 6,000 simulated runs, each fitted over four ranges, with alpha from 20 to 10,000,000 per second, Y_infinity from 0.02 to 200, and often a background of unrelated counts. Their worst answers led to the bug below.
+- Stretches only a few decay times long, detectors that are dead for up to half the time, fast sources with no chains, coarse clock ticks, noise bursts, mains hum and repeated events.
+- Odd spellings of times and tube lists, `..` after a link, /dev/fd, closed streams, signals, and over 2^31 events in one gate. None showed a bug.
+
+### Bugs
+**1. Background counts let a run with too few chains pass, with an alpha that's many errors high.** weak.run is ten hours of long chains, at 35 counts a second. Its alpha is 500 per second, and its Y_infinity is 84. background.run adds 200 unrelated counts a second, which leaves alpha as it is and makes Y_infinity 12.5.
+
+    sed 's/2000, 1000, 500/5, 3500, 3000/; s/_NS = 2000/_NS = 0/' tools/simulate.py | python3 - 36000 > tmp/weak.run
+    python3 -c "import array, random, sys; random.seed(2); run = array.array('q', sys.stdin.buffer.read()); array.array('q', sorted([*run, *(int(random.random() * 36e12) for _ in range(7200000))])).tofile(sys.stdout.buffer)" < tmp/weak.run > tmp/background.run
+    tmp/main tmp/background.run --gate 4us --dead-time 0 --fit-from 16us --fit-to 50ms --start 162m --stop 165m
+
+- The program gave alpha = 769 +/- 47 and Y_infinity = 6.1 +/- 1.1, each nearly 6 errors out, with exit code 0 and no caution. With `--start 576m --stop 577m`, it gave 1077 +/- 82 and 3.44 +/- 0.75. The whole file gives 499.8 +/- 8.5 and 12.45 +/- 0.41, so the source is steady and the range is good.
+- The right answer is no decay constant, or errors that cover the truth, by NOTES.md's rule 7. The same two stretches of weak.run are refused for too few chains, and the background adds no chains to them.
+- It isn't one unlucky stretch. Of 1,000 simulated three-minute runs like this, 253 passed, and 239 of those were high. Their mean alpha was 622, with a mean error of 59, and in 54 of them Y_infinity was over four errors out.
+- README.md's warning about runs just above the limit on chains doesn't cover it. This stretch has 5,800 times (1 + the fitted Y_infinity) events, and README.md gives 1.1 errors and 1% high for 1,000 times.
+
+### For the owner to decide
+Each of these gave exit code 0, with nothing on standard error.
+- **Near the limit on chains, answers are worse than README.md's "somewhat small" errors suggest,** even with no background. The limit goes by the fitted Y_infinity, so a run that's really under it passes just when that comes out low. weak.run with `--start 465m --stop 470m` gave 694 +/- 39 and 47.6 +/- 4.7. Of 500 such five-minute runs, 118 passed, with alpha 24% high and Y_infinity 29% low on average.
+- **Events that come sooner than the dead time allows get no warning.** With each of tubes.run's tube 3 events recorded twice, its line shows a shortest interval of 0 us. That's refused from 16 us, but from 1 ms it gives 577.5 +/- 8.9. demo.run with every event twice gives 683 +/- 12 from 2 ms, and shows no such interval. Should an interval well under the dead time be refused?
+- **Bursts of noise aren't looked for, and README.md doesn't name them.** Adding 30 bursts to demo.run, each of 100 events in 1 ms, gave 609 +/- 22. They're 0.25% of its events.
+- **A gate is silently rounded off a clock's tick that isn't whole nanoseconds.** README.md advises a multiple of the tick, but for an 80 MHz clock, `--gate 12.5ns` becomes 12 ns. With a 1 / alpha of 200 ns and a million events, 39 of 40 runs passed, with alpha 1.7% and 2.6 errors high on average. `--gate 25ns` had no bias.
+- **A range that starts near its limit can be further out than README.md's 9%.** Of 300 runs of 12,000 events from demo.run's assembly with no dead time, fitted from 4 ms, 63 passed. Their alpha was 20% low on average, though that's only about one error.
