@@ -1,19 +1,18 @@
 # Notes
 
 ## Open questions
-- **Is a long silence at a stretch's end a pause?** The ticket doesn't say what happens if `--start` or `--stop` falls inside a pause, or `--stop` is well past the run's last event. The empty gates add to Y just as a pause's do, and can give a wrong alpha: README.md's first example with `--stop 600s` would give 41.8 +/- 3.9 in place of 500. So rules 7 and 9 are kept: the silences from the start to the stretch's first event, and from its last event to the stop, count like any other.
-- **May a stretch have gates that are wider than the whole run?** A `--stop` that's far past the last event would give it some. Rule 4 is kept, so those widths are left out, though a stretch of equal length in a longer run would have them.
+There are none.
 
 ## Rules that must always hold
 1. The gate counts at each width add up to exactly the events inside the span that the gates cover.
 2. An event on a gate boundary belongs to the later gate, once only.
 3. Counts at a doubled width equal the sums of adjacent pairs at the width before it.
-4. No gate is wider than the run's span, or than the stretch's.
+4. No gate is wider than the run's span, however late `--stop` is, or than the stretch's.
 5. No timestamp is counted until it has been checked not to be earlier than the one before it.
 6. The run is never copied whole: the analysis holds a small window of it at a time, however long it is.
 7. A decay constant is only reported if the data determine it, and its uncertainty is as large as its scatter from run to run. That holds at low count rates too, however narrow the gates that the range starts with.
 8. No decay constant is reported from a curve that misses a fitted point by more than five errors.
-9. No decay constant is reported from a stretch with a pause, wherever in the stretch it falls, and no stretch without one is refused for a pause.
+9. No decay constant is reported from a stretch with a pause, wherever in the stretch it falls, and no stretch without one is refused for a pause. The silences from the start to its first event, and from its last event to the stop, count like any other.
 10. No decay constant is reported from a fit whose narrowest fitted width is more than twice its own 1 / alpha.
 11. No decay constant is reported if the stretch has fewer events than 150 times (1 + the fitted Y_infinity).
 12. A tube that's left out changes nothing but its own line, the event numbers and the order check.
