@@ -220,6 +220,19 @@ test "a late start is given ahead of too few chains" {
   expect Log.lines[0].contains("more than twice 1 / alpha")
 }
 
+const unsteady = "feynman: no decay constant: the count rate isn't steady, "
+  + "so take a shorter stretch or end the range lower"
+
+test "a run whose count rate falls has no decay constant" {
+  expect fit_between("fall.run", "2000ns", "128000ns") == 1 and Log.lines == [unsteady]
+  expect Stdout.out == expected_output("fall-to-128us.txt")
+}
+
+test "it has one from a range that ends before the fall shows" {
+  expect fit_between("fall.run", "2000ns", "64000ns") == 0 and Log.lines.is_empty()
+  expect Stdout.out == expected_output("fall-to-64us.txt")
+}
+
 const caution = "feynman: caution: the dead time is over 1% of 1 / alpha, "
   + "so alpha may be high and Y_infinity low by more than their errors"
 

@@ -1,0 +1,41 @@
+#!/usr/bin/env python3
+"""Runs the built program on full-size runs whose fits look good, but are far from their true alpha
+of 500 per second."""
+import array
+import os
+import pathlib
+import subprocess
+import sys
+
+SIMULATOR = (pathlib.Path(__file__).parent.parent / "tools/simulate.py").read_text()
+TIME_BITS = (1 << 56) - 1
+HALFWAY = 150 * 10**9
+TUBES = "--tubes 0-13:4us,15:2.5us"
+
+
+def simulate(*arguments):
+    output = subprocess.check_output([sys.executable, "-c", SIMULATOR, *arguments])
+    return array.array("Q", output)
+
+
+def analyze(events, options, fit_from="16us", fit_to="50ms"):
+    with open("misleading.run", "wb") as file:
+        array.array("Q", events).tofile(file)
+    options = f"--gate 4us --fit-from {fit_from} --fit-to {fit_to} {options}".split()
+    command = [os.environ["PROGRAM"], "misleading.run", *options]
+    return subprocess.run(command, capture_output=True, text=True)
+
+
+def expect_refusal(ran, reason):
+    assert ran.returncode == 1 and ran.stderr == f"feynman: no decay constant: {reason}\n", ran
+    assert "alpha" not in ran.stdout and "Y_corrected" in ran.stdout, ran.stdout
+
+
+demo, tubes = simulate("300"), simulate("300", "--tubes")
+
+# Every seventh event is lost from halfway, or else tubes 0 to 6 stop there.
+UNSTEADY = "the count rate isn't steady, so take a shorter stretch or end the range lower"
+fallen = (time for at, time in enumerate(demo) if time < HALFWAY or at % 7)
+expect_refusal(analyze(fallen, "--dead-time 2us"), UNSTEADY)
+tripped = (event for event in tubes if event >> 56 > 6 or event & TIME_BITS < HALFWAY)
+expect_refusal(analyze(tripped, f"{TUBES} --start 149s --stop 151s"), UNSTEADY)
