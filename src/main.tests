@@ -1,5 +1,7 @@
+import random
 import system { FakeEnv, FakeLog, FakeStdout }
 import ./acquisition { Acquisition, Event, Timestamp }
+import ./assembly { multiplying }
 import ./recording { TubeRecording, event }
 
 with Env = FakeEnv.new(), Log = FakeLog.new(), Stdout, Console = FakeStdout.new()
@@ -506,4 +508,95 @@ test "a stop may be 200 mean silences past the run's end, and no more" {
 
   expect Stdout.out.starts_with("1001 events in 1")
     and Log.lines == ["feynman: no decay constant: " + reason]
+}
+
+// Keeps each event with the chance that's given for its place in the run, from 0 up to 1.
+fn thinned(arrivals: [Int], chance: fn(F64) -> F64) -> List<Timestamp> {
+  var rng = random.new(1), kept = List<Timestamp>()
+  end = F64(arrivals[arrivals.size - 1] + 1)
+  for time in arrivals {
+    if rng.float() < chance(F64(time) / end) { kept.push(time) }
+  }
+
+  kept
+}
+
+// Analyzes these events with no dead time, and fits from 128 us.
+fn fit_recording(timestamps: [Timestamp], to: Str) -> u8 {
+  with Acquisition = Recording { timestamps } { fit_between("empty.run", "128us", to) }
+}
+
+// Returns a word of the printed line that begins with this one, as a number.
+fn printed_number(first_word: Str, position: Size) -> F64 {
+  output = Stdout.out.utf8_lossy()
+  line = output.lines().first_where(one => one.words().first() == first_word) else panic("no line")
+  line.words().get(position)?.to_float() else panic("it isn't a number")
+}
+
+type Change = step | ramp | dip
+
+test "however the count rate changes, it can't move a reported alpha by 2.5 errors" {
+  set_time_limit(120s)
+  arrivals = multiplying.arrivals(30.0, 1)
+  expect fit_recording(thinned(arrivals, _ => 1.0), "50ms") == 0
+  steady = printed_number("alpha", 2)
+  Stdout.out.clear()
+
+  (change, depth) = (each(Change.all), each(0.05, 0.1, 0.15, 0.2, 0.3, 0.6))
+  at = each(0.2, 0.5, 0.7)
+  timestamps = thinned(arrivals, place => {
+    share = match change {
+      :step => if place < at { 0.0 } else { 1.0 }
+      :ramp => max(at - place, 0.0) / at
+      :dip => if at < place < at + 0.25 { 1.0 } else { 0.0 }
+    }
+
+    1.0 - depth * share
+  })
+
+  if fit_recording(timestamps, "50ms") == 0 {
+    expect printed_number("alpha", 2).is_near(steady, 2.5 * printed_number("alpha", 4))
+  } else {
+    expect depth > 0.1
+  }
+}
+
+// Works out README.md's drift, by looking at every event for each part.
+fn plain_drift(timestamps: [Timestamp], width: Int) -> F64 {
+  gates = (timestamps[timestamps.size - 1] - timestamps[0]) / width
+  indexes = timestamps.map(time => (time - timestamps[0]) / width).filter(index => index < gates)
+  mean = F64(indexes.size) / F64(gates)
+  var sum = 0.0
+  for part in 0..8 {
+    (from, to) = (part * gates / 8, (part + 1) * gates / 8)
+    events = indexes.count(index => from <= index < to)
+    sum += F64(to - from) * (F64(events) / F64(to - from) - mean).powi(2)
+  }
+
+  sum / F64(indexes.size)
+}
+
+type Fifth = Int where 0 <= it < 5
+
+const ten_seconds = multiplying.arrivals(10.0, 1)
+
+test "a fit is refused just when the drift is over twice the widest width's error" (
+  losses: [u8; 5],
+  first: Fifth,
+) {
+  set_time_limit(120s)
+
+  // Each fifth of the run loses its own share of the events, and one loses a quarter more.
+  timestamps = thinned(ten_seconds, place => {
+    fifth = (5.0 * place).to_int() else panic("it's under 5")
+    1.0 - F64(losses[fifth]) / 1000.0 - if fifth == first { 0.25 } else { 0.0 }
+  })
+
+  widest = each(16_384, 32_768, 65_536)
+  code = fit_recording(timestamps, "{widest + 1000}us")
+
+  // The error is printed to six places.
+  excess = plain_drift(timestamps, 1000 * widest) - 2.0 * printed_number("{widest}", 5)
+  if code == 0 { expect excess <= 1e-6 }
+  if Log.lines == [unsteady] { expect excess > -1e-6 }
 }
