@@ -15,8 +15,12 @@ pub data Point {
   spread: Spread?,
 }
 
-// The corrected excess with each segment of the run left out, and the error that follows.
-pub data Spread { replicates: List<F64>, error: F64 }
+// How the excess varies over the run.
+pub data Spread {
+  replicates: List<F64>,  // The corrected excess with each segment left out.
+  error: F64,
+  drift: F64,  // How much of the measured excess is from changes in the count rate.
+}
 
 pub fn points(ladder: Ladder, dead_time: DeadTime) -> List<Point> {
   claim result.size == ladder.tallies.size
@@ -63,7 +67,19 @@ fn spread(tally: Tally, dead_time: DeadTime) -> Spread? {
   // If no gate happened to catch two events, the segments agree almost exactly, though the next run
   // may not. So the error is at least that of Poisson events, which chains only add to.
   poisson_error = (2.0 / F64(tally.gate_count - 1)).sqrt()
-  Spread { replicates, error: max(jackknife.standard_error(replicates), poisson_error) }
+  error = max(jackknife.standard_error(replicates), poisson_error)
+  Spread { replicates, error, drift: drift(tally) }
+}
+
+// This is README.md's sum of g (n / g - m)², over N. Each difference is taken in whole numbers, as
+// n G - N g, so that none of it is lost to rounding.
+fn drift(tally: Tally) -> F64 {
+  sum = tally.eighths().sum(part => {
+    surplus = i128(part.events) * tally.gate_count - i128(tally.events) * part.gates
+    F64(surplus).powi(2) / F64(part.gates)
+  })
+
+  sum / (F64(tally.gate_count).powi(2) * F64(tally.events))
 }
 
 // The variance is the unbiased one, so that events with no chains have no excess on average.

@@ -35,6 +35,22 @@ test "there's no error without gates in every segment, and events in two" {
   expect curve_of([0, 0, 0, 6400], 1).all(point => point.spread is none)
 }
 
+test "the drift is as worked out by hand, when the parts are of unequal size" {
+  // Of 68 gates, the parts have 8 and 9 by turns. The last part's gates have three events each, the
+  // others have one, and the event at the end is in no gate. So N is 86.
+  times = List.filled_by(69, at => List.filled(if 59 <= at < 68 { 3 } else { 1 }, gates.Time(at)))
+  mean = 86.0 / 68.0
+  expected = (59.0 * (1.0 - mean).powi(2) + 9.0 * (3.0 - mean).powi(2)) / 86.0
+  expect (try curve_of(times.flat_map(own => own), 1)[0].spread).drift.is_near(expected, 1e-12)
+}
+
+test "the most gates there can be still have a drift" {
+  // The events are in two of the eight parts, and m is next to nothing.
+  last = Int.max_value()
+  found = (try curve_of([0, last - 1, last], 1)[0].spread).drift
+  expect (found * F64(last)).is_near(6.0, 1e-9)
+}
+
 test "pairs are counted in whole gates only" {
   // The counts are 2, 3, 0, 1 and 2, and then 5 and 1.
   expect curve_of([0, 9, 10, 10, 10, 39, 40, 49, 50, 55], 10).map(point => point.pairs) == [5, 10]

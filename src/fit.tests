@@ -12,7 +12,7 @@ fn exact_curve(excess: fn(Width) -> F64) -> List<Sample> {
   List.filled_by(10, level => {
     width = 16_000 << level
     replicates = List.filled(64, excess(width))
-    Sample { width, excess: excess(width), spread: Spread { replicates, error: 1e-4 } }
+    Sample { width, excess: excess(width), spread: Spread { replicates, error: 1e-4, drift: 0.0 } }
   })
 }
 
@@ -179,7 +179,7 @@ fn worst_of(offsets: [F64]) -> Miss? {
   samples = List.filled_by(offsets.size, level => Sample {
     width: 1000 << level,
     excess: offsets[level] / 4.0,
-    spread: Spread { replicates: [], error: 0.25 },
+    spread: Spread { replicates: [], error: 0.25, drift: 0.0 },
   })
 
   zero = Fit {

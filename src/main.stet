@@ -100,6 +100,17 @@ claim before report.estimates(shown) {
   }
 }
 
+// Nor if the count rate drifts by more than twice the error of the widest fitted width.
+claim before report.estimates(shown) {
+  any curve.points(_, _) returned points {
+    any point in points {
+      shown.widths.last() == point.width
+        and point.spread is some(spread)
+        and spread.drift <= 2.0 * spread.error
+    }
+  }
+}
+
 // A run is refused for a pause only if it has one, and then always, with its longest silence named.
 claim before report.reason(refusal) {
   any Detector.count(_, _, _, _) returned made {

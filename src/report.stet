@@ -59,6 +59,7 @@ pub fn reason(refusal: Refusal) -> Text {
     :starts_late =>
       "the narrowest fitted width is more than twice 1 / alpha, " + "so start the range lower"
     :too_few_chains => "the run holds too few chains, so take a longer one"
+    :unsteady => "the count rate isn't steady, so take a shorter stretch or end the range lower"
   }
 }
 

@@ -119,6 +119,18 @@ pub fn Tally.segments(self) -> List<Sums> {
   List.filled_by(segment_count, at => @sums_before(at + 1).without(@sums_before(at)))
 }
 
+pub fn Tally.eighths(self) -> List<Sums> {
+  claim result.size == 8 and every at, part in result {
+    from = @gate_count * at / 8
+    to = @gate_count * (at + 1) / 8
+    part.gates == to - from
+      and part.events == count_before(@counted, to) - count_before(@counted, from)
+  }
+
+  segments = segment_count / 8
+  List.filled_by(8, at => @sums_before(segments * (at + 1)).without(@sums_before(segments * at)))
+}
+
 fn Tally.sums_before(self, segment: Int) -> Sums {
   claim are_sums_before(result, @counted, @gate_count * segment / 64)
 

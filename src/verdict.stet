@@ -1,4 +1,5 @@
 // Decides whether a run has a decay constant that can be quoted.
+import ./curve { Spread }
 import ./dead_time { DeadTime }
 import ./fit { Fit, NoFit, Sample, is_widening }
 import ./run { Run }
@@ -6,7 +7,13 @@ import ./silence { Pause }
 import ./tube { SilentTube }
 
 // Only one reason is given, which is the first of these that applies.
-pub type Refusal = paused(Pause) | silent(SilentTube) | no_fit(NoFit) | starts_late | too_few_chains
+pub type Refusal =
+  | paused(Pause)
+  | silent(SilentTube)
+  | no_fit(NoFit)
+  | starts_late
+  | too_few_chains
+  | unsteady
 
 pub fn accepted_fit(run: Run, samples: [Sample], dead_time: DeadTime) -> Fit {
   proved require is_widening(samples)
@@ -18,6 +25,12 @@ pub fn accepted_fit(run: Run, samples: [Sample], dead_time: DeadTime) -> Fit {
   claim if succeeds {
     (any width in result.widths { F64(width) * result.decay_constant.value <= 2e9 })
       and F64(run.events) >= 150.0 * (1.0 + result.amplitude.value)
+  }
+
+  claim if succeeds {
+    samples.last() is some(widest)
+      and result.widths.last() == widest.width
+      and widest.spread.drift <= 2.0 * widest.spread.error
   }
 
   // A pause comes before any other reason, whatever the range.
@@ -37,8 +50,11 @@ pub fn accepted_fit(run: Run, samples: [Sample], dead_time: DeadTime) -> Fit {
   claim every fit.fit(_, _) returned found {
     is_early = F64(found.widths[0]) * found.decay_constant.value <= 2e9
     has_chains = F64(run.events) >= 150.0 * (1.0 + found.amplitude.value)
+    widest = samples[samples.size - 1].spread
+    has_one_rate = widest.drift <= 2.0 * widest.error
     (fails :starts_late) == not is_early
       and (fails :too_few_chains) == (is_early and not has_chains)
+      and (fails :unsteady) == (is_early and has_chains and not has_one_rate)
   }
 
   if run.pause is some(pause) { fail Refusal.paused(pause) }
@@ -46,6 +62,7 @@ pub fn accepted_fit(run: Run, samples: [Sample], dead_time: DeadTime) -> Fit {
   found = fit.fit(samples, dead_time) catch e { fail Refusal.no_fit(e) }
   if not starts_early_enough(found) { fail Refusal.starts_late }
   if not has_enough_chains(found, run.events) { fail Refusal.too_few_chains }
+  if not is_steady(samples[samples.size - 1].spread) { fail Refusal.unsteady }
   found
 }
 
@@ -62,6 +79,10 @@ fn starts_early_enough(found: Fit) -> Bool { is_within(F64(found.widths[0]), 2.0
 fn has_enough_chains(found: Fit, events: Size) -> Bool {
   F64(events) >= 150.0 * (1.0 + found.amplitude.value)
 }
+
+// A change in the count rate adds to the excess in proportion to the width, so it shows most at the
+// widest.
+fn is_steady(widest: Spread) -> Bool { widest.drift <= 2.0 * widest.error }
 
 // Whether the dead time is long enough that the correction's bias may exceed the errors.
 pub fn may_be_biased(found: Fit) -> Bool { not is_within(found.dead_time.mean, 0.01, found) }

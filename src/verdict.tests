@@ -23,6 +23,11 @@ test "exactly 150 times (1 + Y_infinity) events are enough, and no fewer" {
   expect not has_enough_chains(fit_of(500.0, amplitude + 1e-9), events)
 }
 
+test "a drift of exactly twice the error is steady, and any more isn't" {
+  expect is_steady(Spread { replicates: [], error: 0.1, drift: 0.2 })
+  expect not is_steady(Spread { replicates: [], error: 0.1, drift: 0.200_000_000_000_001 })
+}
+
 test "a dead time of exactly 1% of 1 / alpha needs no caution, and any more does" {
   expect not may_be_biased(Fit { ..fit_of(500.0, 1.0), dead_time: dead_for(20_000) })
   expect may_be_biased(Fit { ..fit_of(500.0, 1.0), dead_time: dead_for(20_001) })
