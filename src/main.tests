@@ -235,6 +235,24 @@ test "it has one from a range that ends before the fall shows" {
   expect Stdout.out == expected_output("fall-to-64us.txt")
 }
 
+const imprecise = "feynman: no decay constant: Y_infinity is less than ten times its error, "
+  + "so take a longer run or end the range higher"
+
+test "a range that ends too early to pin Y_infinity down has no decay constant" {
+  expect fit_between("early.run", "1000ns", "8000ns") == 1 and Log.lines == [imprecise]
+  expect Stdout.out == expected_output("early-to-8us.txt")
+}
+
+test "one more width is enough for it" {
+  expect fit_between("early.run", "1000ns", "16000ns") == 0 and Log.lines.is_empty()
+  expect Stdout.out == expected_output("early-to-16us.txt")
+}
+
+test "background counts don't make up for too few chains" {
+  expect fit_between("background.run", "1000ns", "128000ns") == 1 and Log.lines == [imprecise]
+  expect Stdout.out == expected_output("background.txt")
+}
+
 const caution = "feynman: caution: the dead time is over 1% of 1 / alpha, "
   + "so alpha may be high and Y_infinity low by more than their errors"
 

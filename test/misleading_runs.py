@@ -4,6 +4,7 @@ of 500 per second."""
 import array
 import os
 import pathlib
+import random
 import subprocess
 import sys
 
@@ -13,8 +14,8 @@ HALFWAY = 150 * 10**9
 TUBES = "--tubes 0-13:4us,15:2.5us"
 
 
-def simulate(*arguments):
-    output = subprocess.check_output([sys.executable, "-c", SIMULATOR, *arguments])
+def simulate(*arguments, simulator=SIMULATOR):
+    output = subprocess.check_output([sys.executable, "-c", simulator, *arguments])
     return array.array("Q", output)
 
 
@@ -39,3 +40,15 @@ fallen = (time for at, time in enumerate(demo) if time < HALFWAY or at % 7)
 expect_refusal(analyze(fallen, "--dead-time 2us"), UNSTEADY)
 tripped = (event for event in tubes if event >> 56 > 6 or event & TIME_BITS < HALFWAY)
 expect_refusal(analyze(tripped, f"{TUBES} --start 149s --stop 151s"), UNSTEADY)
+
+# The range ends at half of 1 / alpha.
+IMPRECISE = "Y_infinity is less than ten times its error, so take a longer run or end the range higher"
+expect_refusal(analyze(tubes, f"{TUBES} --start 220s --stop 222s", fit_to="1100us"), IMPRECISE)
+
+# Ten hours of long, rare chains, with 200 unrelated counts a second. Three minutes have too few.
+weak = SIMULATOR.replace("2000, 1000, 500", "5, 3500, 3000").replace("_NS = 2000", "_NS = 0")
+random.seed(2)
+background = (int(random.random() * 36e12) for _ in range(7_200_000))
+mixed = sorted(time for own in (simulate("36000", simulator=weak), background) for time in own
+               if time < 10**13)
+expect_refusal(analyze(mixed, "--dead-time 0 --start 162m --stop 165m"), IMPRECISE)

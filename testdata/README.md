@@ -17,6 +17,8 @@ Runs for the tests. `od -An -td8 FILE` prints one.
 | few.run | 300 events, whose fitted Y_infinity is just over 1 |
 | enough.run | 300 events, whose fitted Y_infinity is just under 1 |
 | fall.run | 2,400 events in 2 s, whose rate falls to a seventh halfway |
+| early.run | 800 events in 135 s, whose 1 / alpha is about 4 us |
+| background.run | 1,690 events in 135 s, with few chains among unrelated counts |
 | stretch-small.run | 100, 280, 320, 360, 550, 800, 810, 820, 1100, 1300, 1301, 1900 |
 | stretch-order.run | The same, with 1280 in place of 1900 |
 | stretch-pause.run | 2,000 events in 71 s, with a pause of 67 s after the first 1,000 |
