@@ -111,6 +111,9 @@ claim before report.estimates(shown) {
   }
 }
 
+// Nor if Y_infinity is less than ten times its error.
+claim before report.estimates(shown) { shown.amplitude.value >= 10.0 * shown.amplitude.error }
+
 // A run is refused for a pause only if it has one, and then always, with its longest silence named.
 claim before report.reason(refusal) {
   any Detector.count(_, _, _, _) returned made {
