@@ -21,6 +21,7 @@ There are none.
 15. The summary counts exactly the run's events from the start to the stop, both included.
 16. Without `--start` or `--stop`, the stretch is the whole run, and a tube that's left out is counted over the whole file.
 17. No decay constant is reported if the widest fitted width's drift, as README.md defines it, is more than twice its error.
+18. No decay constant is reported if Y_infinity is less than ten times its error.
 
 With `--tubes`, "the run" in these rules is the named tubes' events, merged. "The stretch" is the part of it from `--start` to `--stop`, and gates begin at its start. Rules 5 and 6 cover the whole file.
 

@@ -622,7 +622,6 @@ test "a fit is refused just when the drift is over twice the widest width's erro
 test "a range that ends at half of 1 / alpha never gives a Y_infinity that's four errors out" {
   set_time_limit(120s)
   timestamps = multiplying.arrivals(5.0, each(0..200)).map(time => Timestamp(time))
-  if fit_recording(timestamps, "1100us") == 0 {
-    expect printed_number("Y_infinity", 2).is_near(4.0, 4.0 * printed_number("Y_infinity", 4))
-  }
+  expect fit_recording(timestamps, "1100us") == 1
+    or printed_number("Y_infinity", 2).is_near(4.0, 4.0 * printed_number("Y_infinity", 4))
 }

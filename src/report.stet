@@ -60,6 +60,8 @@ pub fn reason(refusal: Refusal) -> Text {
       "the narrowest fitted width is more than twice 1 / alpha, " + "so start the range lower"
     :too_few_chains => "the run holds too few chains, so take a longer one"
     :unsteady => "the count rate isn't steady, so take a shorter stretch or end the range lower"
+    :imprecise => "Y_infinity is less than ten times its error, "
+      + "so take a longer run or end the range higher"
   }
 }
 

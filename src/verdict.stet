@@ -1,7 +1,7 @@
 // Decides whether a run has a decay constant that can be quoted.
 import ./curve { Spread }
 import ./dead_time { DeadTime }
-import ./fit { Fit, NoFit, Sample, is_widening }
+import ./fit { Estimate, Fit, NoFit, Sample, is_widening }
 import ./run { Run }
 import ./silence { Pause }
 import ./tube { SilentTube }
@@ -14,6 +14,7 @@ pub type Refusal =
   | starts_late
   | too_few_chains
   | unsteady
+  | imprecise
 
 pub fn accepted_fit(run: Run, samples: [Sample], dead_time: DeadTime) -> Fit {
   proved require is_widening(samples)
@@ -25,6 +26,7 @@ pub fn accepted_fit(run: Run, samples: [Sample], dead_time: DeadTime) -> Fit {
   claim if succeeds {
     (any width in result.widths { F64(width) * result.decay_constant.value <= 2e9 })
       and F64(run.events) >= 150.0 * (1.0 + result.amplitude.value)
+      and result.amplitude.value >= 10.0 * result.amplitude.error
   }
 
   claim if succeeds {
@@ -52,9 +54,11 @@ pub fn accepted_fit(run: Run, samples: [Sample], dead_time: DeadTime) -> Fit {
     has_chains = F64(run.events) >= 150.0 * (1.0 + found.amplitude.value)
     widest = samples[samples.size - 1].spread
     has_one_rate = widest.drift <= 2.0 * widest.error
+    is_precise = found.amplitude.value >= 10.0 * found.amplitude.error
     (fails :starts_late) == not is_early
       and (fails :too_few_chains) == (is_early and not has_chains)
       and (fails :unsteady) == (is_early and has_chains and not has_one_rate)
+      and (fails :imprecise) == (is_early and has_chains and has_one_rate and not is_precise)
   }
 
   if run.pause is some(pause) { fail Refusal.paused(pause) }
@@ -63,6 +67,7 @@ pub fn accepted_fit(run: Run, samples: [Sample], dead_time: DeadTime) -> Fit {
   if not starts_early_enough(found) { fail Refusal.starts_late }
   if not has_enough_chains(found, run.events) { fail Refusal.too_few_chains }
   if not is_steady(samples[samples.size - 1].spread) { fail Refusal.unsteady }
+  if not is_precise_enough(found.amplitude) { fail Refusal.imprecise }
   found
 }
 
@@ -83,6 +88,10 @@ fn has_enough_chains(found: Fit, events: Size) -> Bool {
 // A change in the count rate adds to the excess in proportion to the width, so it shows most at the
 // widest.
 fn is_steady(widest: Spread) -> Bool { widest.drift <= 2.0 * widest.error }
+
+// A larger error means too few chains, or a range that ends before the curve levels off. The fits
+// that pass the other checks then are mostly those whose Y_infinity came out low.
+fn is_precise_enough(amplitude: Estimate) -> Bool { amplitude.value >= 10.0 * amplitude.error }
 
 // Whether the dead time is long enough that the correction's bias may exceed the errors.
 pub fn may_be_biased(found: Fit) -> Bool { not is_within(found.dead_time.mean, 0.01, found) }

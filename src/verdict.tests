@@ -1,5 +1,4 @@
 import ./assembly { dead_for }
-import ./fit { Estimate }
 
 // Returns a fit whose widths start at 8 us.
 fn fit_of(alpha: F64, amplitude: F64) -> Fit {
@@ -26,6 +25,11 @@ test "exactly 150 times (1 + Y_infinity) events are enough, and no fewer" {
 test "a drift of exactly twice the error is steady, and any more isn't" {
   expect is_steady(Spread { replicates: [], error: 0.1, drift: 0.2 })
   expect not is_steady(Spread { replicates: [], error: 0.1, drift: 0.200_000_000_000_001 })
+}
+
+test "a Y_infinity of exactly ten errors is precise enough, and any less isn't" {
+  expect is_precise_enough(Estimate { value: 2.5, error: 0.25 })
+  expect not is_precise_enough(Estimate { value: 2.499_999_999_999_999, error: 0.25 })
 }
 
 test "a dead time of exactly 1% of 1 / alpha needs no caution, and any more does" {
