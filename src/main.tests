@@ -261,14 +261,26 @@ fn fit_with_dead_time(length: Str) -> u8 {
   feynman("testdata/sparse.run --gate 2560ns --dead-time {length} --fit-from 2560ns --fit-to 100us")
 }
 
+fn too_close(events: Str, interval: Str) -> Text {
+  "feynman: caution: two {events} are {interval} us apart, which is under half the dead time"
+}
+
 test "a long dead time gets a caution, and the same output" {
-  expect fit_with_dead_time("50ns") == 0 and Log.lines == [caution]
+  expect fit_with_dead_time("50ns") == 0 and Log.lines == [caution, too_close("events", "0.012")]
   expect Stdout.out == expected_output("sparse-dead-50ns.txt")
 }
 
 test "the caution starts between 0.99% and 1.01% of 1 / alpha" {
-  expect fit_with_dead_time("41ns") == 0 and Log.lines.is_empty()
-  expect fit_with_dead_time("42ns") == 0 and Log.lines == [caution]
+  close = too_close("events", "0.012")
+  expect fit_with_dead_time("41ns") == 0 and Log.lines == [close]
+  expect fit_with_dead_time("42ns") == 0 and Log.lines == [close, caution, close]
+}
+
+test "events that are under half the dead time apart get a second caution, and the same output" {
+  options = "--gate 2000ns --dead-time 100ns --fit-from 2000ns --fit-to 64000ns"
+  expect feynman("testdata/close.run {options}") == 0
+  expect Log.lines == [caution, too_close("events", "0.001")]
+  expect Stdout.out == expected_output("close.txt")
 }
 
 test "there's no caution without a decay constant" {
@@ -313,6 +325,14 @@ test "with two of the four, that dead time weighs enough for a caution" {
 test "the longest named dead time limits the widths, even if its tube has no events" {
   expect fit_tubes("tubes-four.run", "0-3:0,7:1001ns", "1000ns", "64000ns") == 0
   expect Stdout.out.contains("Fitted to 5 widths, from 4 to 64 us") and Log.lines.is_empty()
+}
+
+test "the lowest tube with events under half its own dead time apart is named" {
+  // Tube 0's closest are exactly half of its dead time apart, and tube 2's are at the same time
+  // too.
+  expect fit_tubes("double.run", "0:96ns,1-2:20ns", "2000ns", "64000ns") == 0
+  expect Log.lines == [too_close("events of tube 1", "0")]
+  expect Stdout.out == expected_output("double.txt")
 }
 
 test "a pause is numbered among all the file's events" {

@@ -32,6 +32,11 @@ def expect_refusal(ran, reason):
     assert "alpha" not in ran.stdout and "Y_corrected" in ran.stdout, ran.stdout
 
 
+def expect_caution(ran, events, alpha):
+    caution = f"feynman: caution: two {events} apart, which is under half the dead time\n"
+    assert ran.returncode == 0 and ran.stderr == caution and f"= {alpha} per s" in ran.stdout, ran
+
+
 demo, tubes = simulate("300"), simulate("300", "--tubes")
 
 # Every seventh event is lost from halfway, or else tubes 0 to 6 stop there.
@@ -52,3 +57,11 @@ background = (int(random.random() * 36e12) for _ in range(7_200_000))
 mixed = sorted(time for own in (simulate("36000", simulator=weak), background) for time in own
                if time < 10**13)
 expect_refusal(analyze(mixed, "--dead-time 0 --start 162m --stop 165m"), IMPRECISE)
+
+# The dead time is five times too long, or else events are recorded twice.
+ran = analyze(demo, "--dead-time 10us", fit_from="1ms")
+expect_caution(ran, "events are 2 us", "556.1 +/- 8.7")
+ran = analyze((time for time in demo for _ in range(2)), "--dead-time 2us", fit_from="2ms")
+expect_caution(ran, "events are 0 us", "683 +/- 12")
+doubled = (event for event in tubes for _ in range(2 if event >> 56 == 3 else 1))
+expect_caution(analyze(doubled, TUBES, fit_from="1ms"), "events of tube 3 are 0 us", "577.5 +/- 8.9")

@@ -19,6 +19,7 @@ Runs for the tests. `od -An -td8 FILE` prints one.
 | fall.run | 2,400 events in 2 s, whose rate falls to a seventh halfway |
 | early.run | 800 events in 135 s, whose 1 / alpha is about 4 us |
 | background.run | 1,690 events in 135 s, with few chains among unrelated counts |
+| close.run | 800 events in 135 s, two of which are 1 ns apart |
 | stretch-small.run | 100, 280, 320, 360, 550, 800, 810, 820, 1100, 1300, 1301, 1900 |
 | stretch-order.run | The same, with 1280 in place of 1900 |
 | stretch-pause.run | 2,000 events in 71 s, with a pause of 67 s after the first 1,000 |
@@ -33,6 +34,7 @@ These have tubes, and an event is written here as tube@time.
 | tubes-four.run | 1,987 events of tubes 0 to 3 in 135 s, and a pulser on tube 100 |
 | tubes-trip.run | 2,340 events of tubes 0, 1, 2 and 4 in 135 s, of which 2 and 4 fall silent |
 | tubes-pause.run | 600 events of tubes 0 and 1, with a pause that a pulser on tube 100 runs through |
+| double.run | 1,202 events of tubes 0 to 2 in 135 s, whose shortest intervals are 48, 0 and 0 ns |
 | stretch-trip.run | 2,505 events of tubes 0 to 2, one of which trips, and of two others that are left out |
 
 expected/ has what the program should print for the cases in src/main.tests.
