@@ -4,6 +4,7 @@ import ./acquisition { EventBuffer }
 import ./dead_time { DeadTime }
 import ./gates { Time, Width }
 import ./run { Run }
+import ./silence { has_close_events }
 import ./stretch { Stretch }
 import ./tube_list { TubeList }
 import ./tube_run
@@ -50,5 +51,13 @@ pub fn Detector.dead_time(self, counted: Run) -> DeadTime {
   match self {
     :whole(length) => DeadTime.at_rate(length, counted.rate()) else fail TooSlow.detector
     :tubes(_) => DeadTime.of_tubes(counted) catch e { fail TooSlow.tube(e.number) }
+  }
+}
+
+// Whether the detector, or one of its named tubes, counted twice in under half its dead time.
+pub spec fn Detector.is_too_quick(self, counted: Run) -> Bool {
+  match self {
+    :whole(length) => has_close_events(counted.ladder.times, length)
+    :tubes(_) => any tube in counted.tubes { tube.is_too_quick() }
   }
 }

@@ -147,11 +147,15 @@ fn analyze(buffer: EventBuffer, options: Options, detector: Detector) -> u8 {
   // An exit code of 0 tells a script that there's a decay constant to quote.
   claim if succeeds { (result == 0) == (verdict.accepted_fit returned _) }
 
-  // It comes with a line on standard error just when the dead time is over 1% of 1 / alpha.
+  // It comes with a line on standard error if the dead time is over 1% of 1 / alpha, another if two
+  // events are under half the dead time apart, and no more.
   claim if succeeds and result == 0 {
-    every report.estimates(shown) returned _ {
+    report.estimates.calls.size == 1 and any report.estimates(shown) returned _ {
       mean = if detector is :whole(length) { F64(length) } else { shown.dead_time.mean }
-      (Log.line never called) == (mean * shown.decay_constant.value <= 1e7)
+      for_bias = if mean * shown.decay_constant.value <= 1e7 { 0 } else { 1 }
+      any Detector.count(_, _, _, _) returned made {
+        Log.line.calls.size == for_bias + if detector.is_too_quick(made) { 1 } else { 0 }
+      }
     }
   }
 

@@ -645,3 +645,70 @@ test "a range that ends at half of 1 / alpha never gives a Y_infinity that's fou
   expect fit_recording(timestamps, "1100us") == 1
     or printed_number("Y_infinity", 2).is_near(4.0, 4.0 * printed_number("Y_infinity", 4))
 }
+
+type Nanoseconds = Int where 0 <= it <= 20
+
+// Pairs of events 4 us apart on average, each pair at least 50 us after the last, on tubes 0 to 2.
+// No two are closer than 20 ns.
+fn spaced_events() -> List<Event> {
+  var rng = random.new(1), events = List<Event>(), time = 0
+  for at in 0..2000 {
+    (least, mean) = if at % 2 == 0 { (50_000, 50e6) } else { (20, 4000.0) }
+    time += least + ((-mean * (1.0 - rng.float()).ln()).to_int() else panic("it's under a day"))
+    events.push(event(u8(rng.below(3)), time))
+  }
+
+  events
+}
+
+// Returns the shortest interval among these events, if it's under half the dead time.
+fn plain_too_close(events: [Event], dead_time: Int) -> Text? {
+  times = events.map(one => acquisition.time_of(one))
+  shortest = try List.filled_by(times.size - 1, at => times[at + 1] - times[at]).min()
+  if F64(shortest) < F64(dead_time) / 2.0 { "{F64(shortest) / 1000.0}" } else { none }
+}
+
+test "any events under half their dead time apart get a caution, if they're in the stretch" (
+  echoes: [(u16, Nanoseconds); 4],
+  dead_times: [Nanoseconds; 2],
+  has_tubes: Bool,
+) {
+  set_time_limit(120s)
+
+  // Some events are repeated a little later. The stretch is from the 200th of the rest on.
+  spaced = spaced_events()
+  repeats = echoes.map(((place, delay)) => spaced[97 * Int(place) % 2000] + u64(delay))
+  events = (spaced + repeats).sorted_by(one => acquisition.time_of(one))
+  start = acquisition.time_of(spaced[199])
+  own = events.filter(one => acquisition.time_of(one) >= start)
+  options = "--gate 2us --fit-from 2us --fit-to 64us testdata/empty.run"
+
+  var cautions = List<Text>()
+  if has_tubes {
+    // Tube 0 is left out.
+    first = try events.first_where(one => acquisition.tube_of(one) != 0)
+    list = "2:{dead_times[1]}ns,1:{dead_times[0]}ns"
+    with Acquisition = TubeRecording { events } {
+      expect feynman("{options} --tubes {list} --start {start - acquisition.time_of(first)}ns") == 0
+    }
+
+    for tube in 1..=2 {
+      from_tube = own.filter(one => acquisition.tube_of(one) == tube)
+      if plain_too_close(from_tube, dead_times[tube - 1]) is some(interval) {
+        cautions.push(too_close("events of tube {tube}", interval))
+      }
+    }
+  } else {
+    timestamps = events.map(one => acquisition.time_of(one))
+    with Acquisition = Recording { timestamps } {
+      expect feynman("{options} --dead-time {dead_times[0]}ns --start {start - timestamps[0]}ns")
+        == 0
+    }
+
+    if plain_too_close(own, dead_times[0]) is some(interval) {
+      cautions.push(too_close("events", interval))
+    }
+  }
+
+  expect Log.lines == cautions.first_items(1)
+}

@@ -45,6 +45,11 @@ spec fn is_longest_between(silence: Silence, times: [Time]) -> Bool {
     and every i in 1..times.size { times[i] - times[i - 1] <= silence.length }
 }
 
+// Whether two successive events are less than half this dead time apart.
+pub spec fn has_close_events(times: [Time], dead_time: Int) -> Bool {
+  any i in 1..times.size { 2 * (times[i] - times[i - 1]) < dead_time }
+}
+
 // Keeps the longest silence so far, since the mean isn't known until the run ends.
 pub type Silences {
   pub readonly times: ProofOnly<List<Time>> = proof_only([]),  // Every event that was added.

@@ -1,7 +1,7 @@
 // What's kept of one tube's own events.
 import ./acquisition { Timestamp }
 import ./gates { Time }
-import ./silence { Silences, is_too_long }
+import ./silence { Silences, has_close_events, is_too_long }
 
 pub type Tube {
   pub readonly dead_time: Time?,  // It has none if it's left out.
@@ -32,6 +32,11 @@ pub fn Tube.add(edit self, time: Timestamp) {
   }
 
   @silences.add_event(time)
+}
+
+// Whether the tube is named, and two of its own events are less than half its dead time apart.
+pub spec fn Tube.is_too_quick(self) -> Bool {
+  @dead_time is some(length) and has_close_events(@silences.times, length)
 }
 
 pub data SilentTube { number: Size, silence: Time }
