@@ -36,6 +36,7 @@ With `--tubes`, "the run" in these rules is the named tubes' events, merged. "Th
 - For gates no wider than the dead time, the correction removes the excess -R T of a gate that holds one event at most.
 - There's no decay constant unless some fitted point, alpha and Y_infinity are each more than four standard errors above zero, and 1 / alpha is within a factor of 100 of the fitted widths.
 - A miss is measured before any rounding, so one of 5.04 errors is refused, and shown as 5.0. Of equal misses, the narrowest is named.
+- Only intervals between two of the stretch's events count for the caution about close events. One of exactly half the dead time gets none.
 - In a list of tubes, a number is decimal digits alone, and a dead time is written as for `--dead-time`. Spaces and empty entries are malformed. If `--tubes` is given twice, the last list is used, as for any option.
 - A file with no events, or none from the named tubes, is refused as too short. If `--stop` gives the stretch two base gates, it's refused for too few events instead.
 - With either `--start` or `--stop`, even `--start 0`, a tube that's left out is counted only from the stretch's start to its stop.

@@ -83,7 +83,7 @@ fn run_of(span: Time, given: [(Size, Time?)]) -> Run {
     if length is not none { events += count }
   }
 
-  Run { start: 0, events, ladder: Ladder(1, span), pause: none, tubes }
+  Run { start: 0, events, ladder: Ladder(1, span), pause: none, shortest: none, tubes }
 }
 
 test "one tube is corrected like a whole detector" {

@@ -4,8 +4,9 @@ import ./acquisition { EventBuffer }
 import ./dead_time { DeadTime }
 import ./gates { Time, Width }
 import ./run { Run }
-import ./silence { has_close_events }
+import ./silence { has_close_events, is_shortest, is_too_close }
 import ./stretch { Stretch }
+import ./tube { CloseEvents, find_close }
 import ./tube_list { TubeList }
 import ./tube_run
 
@@ -60,4 +61,16 @@ pub spec fn Detector.is_too_quick(self, counted: Run) -> Bool {
     :whole(length) => has_close_events(counted.ladder.times, length)
     :tubes(_) => any tube in counted.tubes { tube.is_too_quick() }
   }
+}
+
+pub fn Detector.close_events(self, counted: Run) -> CloseEvents? {
+  proved require if self is :whole(_) {
+    counted.shortest is some(interval) and is_shortest(interval, counted.ladder.times)
+  }
+
+  claim (result is not none) == @is_too_quick(counted)
+
+  :whole(length) = self else return find_close(counted.tubes)
+  interval = try counted.shortest
+  if is_too_close(interval, length) { CloseEvents { tube: none, interval } } else { none }
 }

@@ -11,11 +11,12 @@ import ./acquisition { EventBuffer }
 import ./curve
 import ./dead_time { DeadTime }
 import ./detector { Detector }
-import ./fit { Range }
+import ./fit { Fit, Range }
 import ./report
 import ./run
-import ./silence { has_pause, is_longest }
+import ./silence { has_pause, is_longest, is_shortest }
 import ./stretch { Stretch }
+import ./tube { CloseEvents, is_first_close }
 import ./tube_list
 import ./tube_run
 import ./verdict
@@ -144,6 +145,12 @@ fn analyze(buffer: EventBuffer, options: Options, detector: Detector) -> u8 {
     any fit.fit(_, _) returned checked { identical(shown, checked) }
   }
 
+  // It's also within the verdict's limits.
+  claim before report.estimates(shown) {
+    (any width in shown.widths { F64(width) * shown.decay_constant.value <= 2e9 })
+      and shown.amplitude.value >= 10.0 * shown.amplitude.error
+  }
+
   // An exit code of 0 tells a script that there's a decay constant to quote.
   claim if succeeds { (result == 0) == (verdict.accepted_fit returned _) }
 
@@ -155,6 +162,17 @@ fn analyze(buffer: EventBuffer, options: Options, detector: Detector) -> u8 {
       for_bias = if mean * shown.decay_constant.value <= 1e7 { 0 } else { 1 }
       any Detector.count(_, _, _, _) returned made {
         Log.line.calls.size == for_bias + if detector.is_too_quick(made) { 1 } else { 0 }
+      }
+    }
+  }
+
+  // That gives the shortest interval in the stretch, or else in the lowest such tube.
+  claim before report.close_caution(named) {
+    any Detector.count(_, _, _, _) returned made {
+      if detector is :whole(_) {
+        named.tube is none and is_shortest(named.interval, made.ladder.times)
+      } else {
+        is_first_close(named, made.tubes)
       }
     }
   }
@@ -230,11 +248,22 @@ fn analyze(buffer: EventBuffer, options: Options, detector: Detector) -> u8 {
   }
 
   io.write_stdout("{summary}\n{report.estimates(found)}\n{report.curve_table(points, found)}")
+  print_cautions(found, detector.close_events(counted))
+  0
+}
+
+fn print_cautions(found: Fit, close: CloseEvents?) {
+  claim Log.line.calls.size
+    == (if verdict.may_be_biased(found) { 1 } else { 0 }) + if close is none { 0 } else { 1 }
+  claim before report.close_caution(named) { close == named }
+
   if verdict.may_be_biased(found) {
     Log.line("feynman: caution: {system.unquoted_line(report.bias_caution)}")
   }
 
-  0
+  if close is some(events) {
+    Log.line("feynman: caution: {system.unquoted_line(report.close_caution(events))}")
+  }
 }
 
 fn main() -> u8 {

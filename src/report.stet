@@ -5,7 +5,7 @@ import ./dead_time { DeadTime, lost_by_tube }
 import ./fit { Estimate, Fit, NoFit }
 import ./run { Run }
 import ./silence { Pause }
-import ./tube { Tube }
+import ./tube { CloseEvents, Tube }
 import ./verdict { Refusal }
 
 pub fn summary(run: Run, dead_time: DeadTime) -> Text {
@@ -28,7 +28,7 @@ fn tube_lines(run: Run) -> Text {
 fn tube_details(tube: Tube, run: Run) -> Text {
   length = tube.dead_time else return "left out"
   dead = "dead for {percent(lost_by_tube(tube.events(), length, run))}"
-  shortest = tube.shortest else return dead
+  shortest = tube.silences.shortest else return dead
   "{dead}, shortest interval {exact_decimal(shortest, 3)} us"
 }
 
@@ -50,6 +50,12 @@ pub fn estimates(fit: Fit) -> Text {
 
 pub const bias_caution = "the dead time is over 1% of 1 / alpha, "
   + "so alpha may be high and Y_infinity low by more than their errors"
+
+pub fn close_caution(close: CloseEvents) -> Text {
+  whose = if close.tube is some(number) { " of tube {number}" } else { "" }
+  "two events{whose} are {exact_decimal(close.interval, 3)} us apart, "
+    + "which is under half the dead time"
+}
 
 pub fn reason(refusal: Refusal) -> Text {
   match refusal {

@@ -2,7 +2,7 @@
 import ./acquisition { EventBuffer, Timestamp, serves }
 import ./gates { Time, Width }
 import ./ladder { Ladder, is_widest }
-import ./silence { Pause, Silence, Silences, has_pause, is_longest }
+import ./silence { Pause, Silence, Silences, has_pause, is_longest, is_shortest }
 import ./stretch {
   Bounds, Stretch, inside, keeps_middle, skipped_by, span_of, start_of, stop_of, whole_file,
 }
@@ -14,6 +14,7 @@ pub data Run {
   events: Size,
   ladder: Ladder,
   pause: Pause?,
+  shortest: Time?,         // Of the intervals between its events.
   tubes: List<Tube> = [],  // Indexed by number, or empty if the file doesn't have tubes.
 }
 
@@ -148,6 +149,10 @@ pub fn count(
     }
   }
 
+  claim if succeeds {
+    result.shortest is some(length) and is_shortest(length, result.ladder.times)
+  }
+
   // The widths start at the base, and go on for as long as two gates fit.
   claim if succeeds {
     result.ladder.tallies.size > 0 and result.ladder.tallies[0].width == base
@@ -228,7 +233,7 @@ pub fn count(
   check_events(silences.events, ladder)
   pause = silences.pause(bounds.span)
     .map(silence => place(silence, buffer, skipped + silence.after, first))
-  Run { start: bounds.start, events: silences.events, ladder, pause }
+  Run { start: bounds.start, events: silences.events, ladder, pause, shortest: silences.shortest }
 }
 
 // Takes the run's first and last timestamps, which are 0 if it has none.

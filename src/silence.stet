@@ -50,17 +50,28 @@ pub spec fn has_close_events(times: [Time], dead_time: Int) -> Bool {
   any i in 1..times.size { 2 * (times[i] - times[i - 1]) < dead_time }
 }
 
-// Keeps the longest silence so far, since the mean isn't known until the run ends.
+// Whether an interval is under half a dead time. A coarse clock alone can make one a little short.
+pub fn is_too_close(interval: Time, dead_time: Time) -> Bool { 2 * i128(interval) < dead_time }
+
+pub spec fn is_shortest(length: Int, times: [Time]) -> Bool {
+  (any i in 1..times.size { times[i] - times[i - 1] == length })
+    and every i in 1..times.size { times[i] - times[i - 1] >= length }
+}
+
+// Keeps the longest silence so far, since the mean isn't known until the run ends, and the
+// shortest.
 pub type Silences {
   pub readonly times: ProofOnly<List<Time>> = proof_only([]),  // Every event that was added.
   pub readonly events: Size = 0,
   pub readonly first: Time = 0,
   pub readonly latest: Time = 0,
   pub readonly longest: Silence? = none,
+  pub readonly shortest: Time? = none,
 }
   claim @events == @times.size
   claim if @events > 0 { @first == @times[0] and @latest == @times[@events - 1] }
   claim if @longest is some(silence) { is_longest_between(silence, @times) } else { @events < 2 }
+  claim if @shortest is some(length) { is_shortest(length, @times) } else { @events < 2 }
 
 pub fn Silences.new() -> Silences { Silences {} }
 
@@ -76,8 +87,11 @@ pub fn Silences.add_event(edit self, time: Time) {
   length = Time(time - @latest)
   if @events == 0 {
     @first = time
-  } else if not (@longest is some(longest) and longest.length >= length) {
-    @longest = Silence { length, after: @events }
+  } else {
+    @shortest = min(length, @shortest else length)
+    if not (@longest is some(longest) and longest.length >= length) {
+      @longest = Silence { length, after: @events }
+    }
   }
 
   @times = proof_only(@times + [time])

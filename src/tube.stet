@@ -1,22 +1,11 @@
 // What's kept of one tube's own events.
 import ./acquisition { Timestamp }
 import ./gates { Time }
-import ./silence { Silences, has_close_events, is_too_long }
+import ./silence { Silences, has_close_events, is_shortest, is_too_close, is_too_long }
 
 pub type Tube {
   pub readonly dead_time: Time?,  // It has none if it's left out.
   pub readonly silences: Silences = Silences(),
-  pub readonly shortest: Time? = none,  // Of the intervals between its events.
-}
-  claim if @shortest is some(length) {
-    is_shortest(length, @silences.times)
-  } else {
-    @silences.times.size < 2
-  }
-
-spec fn is_shortest(length: Int, times: [Time]) -> Bool {
-  (any i in 1..times.size { times[i] - times[i - 1] == length })
-    and every i in 1..times.size { times[i] - times[i - 1] >= length }
 }
 
 pub fn Tube.new(dead_time: Time?) -> Tube { Tube { dead_time } }
@@ -25,11 +14,6 @@ pub fn Tube.events(self) -> Size { @silences.events }
 
 pub fn Tube.add(edit self, time: Timestamp) {
   claim @silences.times == old @silences.times + [time] and @dead_time == old @dead_time
-
-  if @events() > 0 {
-    interval = Time(time - @silences.latest)
-    @shortest = min(interval, @shortest else interval)
-  }
 
   @silences.add_event(time)
 }
@@ -90,4 +74,32 @@ fn Tube.longest_silence(self, start: Timestamp, span: Time) -> Time {
   if @events() == 0 { return span }
   at_ends = max(@silences.first - start, span - (@silences.latest - start))
   if @silences.longest is some(between) { max(between.length, at_ends) } else { at_ends }
+}
+
+// The shortest interval between a detector's events, or a tube's own, if it's too short.
+pub data CloseEvents { tube: Size?, interval: Time }
+
+// Whether this is the lowest tube that's too quick, with its shortest interval.
+pub spec fn is_first_close(found: CloseEvents, tubes: [Tube]) -> Bool {
+  found.tube is some(number)
+    and tubes.get(number) is some(tube)
+    and tube.is_too_quick()
+    and is_shortest(found.interval, tube.silences.times)
+    and every lower in 0..number { not tubes[lower].is_too_quick() }
+}
+
+pub fn find_close(tubes: [Tube]) -> CloseEvents? {
+  claim if result is some(found) {
+    is_first_close(found, tubes)
+  } else {
+    every tube in tubes { not tube.is_too_quick() }
+  }
+
+  for number, tube in tubes {
+    dead_time = tube.dead_time else continue
+    interval = tube.silences.shortest else continue
+    if is_too_close(interval, dead_time) { return CloseEvents { tube: number, interval } }
+  }
+
+  none
 }

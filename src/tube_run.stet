@@ -197,7 +197,14 @@ pub fn count(
     place(silence, buffer, list, skipped + silence.after, first, window_size)
   })
 
-  Run { start: bounds.start, events: silences.events, ladder, pause, tubes }
+  Run {
+    start: bounds.start,
+    events: silences.events,
+    ladder,
+    pause,
+    shortest: silences.shortest,
+    tubes,
+  }
 }
 
 // Whether going from `done` to `all` skips the events in `before`, and keeps just those in `own`.

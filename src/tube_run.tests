@@ -22,7 +22,7 @@ fn count_events(events: [Event], list: Str, stretch: Stretch, window_size: Windo
 test "the run is from the named tubes' first event to their last, whatever the window's size" {
   run = count_file("tubes-small.run", 250, "0-2:0", each(1..16))
   expect run.events == 11 and run.ladder.span == 2000
-  expect run.tubes[..3].map(tube => (tube.events(), tube.shortest else -1))
+  expect run.tubes[..3].map(tube => (tube.events(), tube.silences.shortest else -1))
     == [(5, 420), (5, 200), (1, -1)]
   expect run.tubes[9].events() == 3 and run.tubes[9].dead_time is none
 }
@@ -74,7 +74,7 @@ test "any file gives the run of a plain model" (drawn: List<(u8, u8)>, size: Few
   for number, tube in run.tubes {
     own = pairs.filter(pair => pair.0 == number).map(pair => pair.1)
     intervals = List.filled_by(max(own.size - 1, 0), at => gates.Time(own[at + 1] - own[at]))
-    expect tube.events() == own.size and tube.shortest == intervals.min()
+    expect tube.events() == own.size and tube.silences.shortest == intervals.min()
   }
 }
 
@@ -123,7 +123,7 @@ test "any stretch has just its own events" (
   for number, tube in run.tubes {
     own = kept.filter(pair => pair.0 == number).map(pair => pair.1)
     intervals = List.filled_by(max(own.size - 1, 0), at => gates.Time(own[at + 1] - own[at]))
-    expect tube.events() == own.size and tube.shortest == intervals.min()
+    expect tube.events() == own.size and tube.silences.shortest == intervals.min()
   }
 }
 
