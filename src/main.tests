@@ -58,6 +58,18 @@ test "bad input is refused with the reason" {
   expect Log.lines.any(line => line.contains(refused.message))
 }
 
+test "a dead time that equals the mean time between events is refused" {
+  options = "--gate 4096ns --dead-time 2048ns --fit-from 4096ns --fit-to 16384ns"
+  expect feynman("testdata/pulser.run {options}") == 2 and Stdout.out.is_empty()
+  expect Log.lines == ["feynman: --dead-time must be less than the mean time between events"]
+}
+
+test "so is one of 2 us, for eleven events that are 2 us apart" {
+  with Acquisition = Recording { timestamps: List.filled_by(11, at => Timestamp(2000 * at)) } {
+    expect feynman("testdata/empty.run --gate 4us --dead-time 2us {any_range}") == 2
+  }
+}
+
 test "a fitting range can't be backward" {
   expect feynman("testdata/small.run --gate 1ns --dead-time 0 --fit-from 2us --fit-to 1us") == 2
   expect Log.lines.any(line => line.contains("--fit-from is above --fit-to"))

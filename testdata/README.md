@@ -8,6 +8,7 @@ Runs for the tests. `od -An -td8 FILE` prints one.
 | negative.run | -1, 5 |
 | torn.run | 1, and seven bytes of the next |
 | empty.run | None |
+| pulser.run | Nine events, 2,048 ns apart |
 | sparse.run | 404 events in 135 s, drawn with an alpha of 250,000 per second |
 | two.run | 600 events in 135 s, with two decay times |
 | edge.run | 401 events, with a last silence of exactly 200 times the mean |
