@@ -48,7 +48,23 @@ pub TooSlow is Shown {
   }
 }
 
+// Whether each dead time is below the mean time between events. That's 1 / R for a whole detector,
+// and 1 / (s R) for a tube.
+pub spec fn Detector.can_count(self, counted: Run) -> Bool {
+  intervals = counted.events - 1
+  match self {
+    :whole(length) => length * intervals < counted.ladder.span
+    :tubes(_) => every tube in counted.tubes {
+      if tube.dead_time is some(length) {
+        tube.silences.events * intervals * length < counted.events * counted.ladder.span
+      }
+    }
+  }
+}
+
 pub fn Detector.dead_time(self, counted: Run) -> DeadTime {
+  claim if succeeds { @can_count(counted) }
+
   match self {
     :whole(length) => DeadTime.at_rate(length, counted.rate()) else fail TooSlow.detector
     :tubes(_) => DeadTime.of_tubes(counted) catch e { fail TooSlow.tube(e.number) }

@@ -177,6 +177,9 @@ fn analyze(buffer: EventBuffer, options: Options, detector: Detector) -> u8 {
     }
   }
 
+  // A dead time that isn't below the mean time between events is refused, with nothing printed.
+  claim before report.summary(shown, _) { detector.can_count(shown) }
+
   // Each stage is given the user's options, and what the stage before it found.
   claim before run.count(read_from, base, part, _) {
     read_from == buffer and base == options.gate.ns and options.asks_for(part)

@@ -70,6 +70,15 @@ test "so is one of 2 us, for eleven events that are 2 us apart" {
   }
 }
 
+test "any dead time is refused from the mean time between events up" (more: u8, period: u32) {
+  (intervals, mean) = (Int(more) + 2, Int(period) + 1)
+  (length, code) = each((mean - 1, 1), (mean, 2), (mean + 1, 2))
+  timestamps = List.filled_by(intervals + 1, at => Timestamp(mean * at))
+  with Acquisition = Recording { timestamps } {
+    expect feynman("testdata/empty.run --gate {mean}ns --dead-time {length}ns {any_range}") == code
+  }
+}
+
 test "a fitting range can't be backward" {
   expect feynman("testdata/small.run --gate 1ns --dead-time 0 --fit-from 2us --fit-to 1us") == 2
   expect Log.lines.any(line => line.contains("--fit-from is above --fit-to"))
