@@ -22,6 +22,7 @@ There are none.
 16. Without `--start` or `--stop`, the stretch is the whole run, and a tube that's left out is counted over the whole file.
 17. No decay constant is reported if the widest fitted width's drift, as README.md defines it, is more than twice its error.
 18. No decay constant is reported if Y_infinity is less than ten times its error.
+19. A `--dead-time` that isn't below the mean time between events is always refused, even if it's exactly that.
 
 With `--tubes`, "the run" in these rules is the named tubes' events, merged. "The stretch" is the part of it from `--start` to `--stop`, and gates begin at its start. Rules 5 and 6 cover the whole file.
 
@@ -30,7 +31,7 @@ With `--tubes`, "the run" in these rules is the named tubes' events, merged. "Th
 - The widths double for as long as two whole gates fit in the stretch's span, and one fits in the run's. A stretch with no such width is refused as too short, and so is a `--start` past the last event with no `--stop`.
 - Events after a width's last whole gate aren't counted at that width. An event at the very end of the span is never in a gate.
 - Equal timestamps are separate events.
-- The count rate is the number of events less one, over the span. A `--dead-time` that isn't below the mean time between events is refused. So is a tube whose p is 1 or more, which comes after the checks of the file's order, and of the stretch's span and number of events.
+- The count rate is the number of events less one, over the span. A tube whose p is 1 or more is refused, which comes after the checks of the file's order, and of the stretch's span and number of events.
 - A width has no error if it has fewer than 64 gates, or if all its events are in one segment. A width's error is never less than that of Poisson events. The errors of alpha and Y_infinity have no such floor, so a pulser whose segments are all alike can get errors of almost 0.
 - The fit uses the widths in the range, ends included, that have an error, are at least twice the dead time, and have at least 50 pairs. It needs three. With `--tubes`, that's the longest named dead time, even if its tube has no events.
 - For gates no wider than the dead time, the correction removes the excess -R T of a gate that holds one event at most.

@@ -75,10 +75,11 @@ pub fn DeadTime.of_tubes(run: Run) -> DeadTime {
 }
 
 // The share of the time that a tube with this many of the run's events was dead, which is s R d.
-// It's one whole number over another, so that exactly 1 can't be rounded to just under it.
+// It's infinite if that would be 1 or more, which is judged in whole numbers.
 pub fn lost_by_tube(events: Size, length: Time, run: Run) -> F64 {
   dead = (i128(events) * (run.events - 1)).checked_mul(length) else return F64.infinity()
-  F64(dead) / F64(i128(run.events) * run.ladder.span)
+  whole = i128(run.events) * run.ladder.span
+  if dead < whole { F64(dead) / F64(whole) } else { F64.infinity() }
 }
 
 // Dead time does two things. It spaces the events out, which lowers the variance even where there

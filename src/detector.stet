@@ -66,7 +66,11 @@ pub fn Detector.dead_time(self, counted: Run) -> DeadTime {
   claim if succeeds { @can_count(counted) }
 
   match self {
-    :whole(length) => DeadTime.at_rate(length, counted.rate()) else fail TooSlow.detector
+    :whole(length) => {
+      // This is in whole numbers, since the rate is rounded and could let a tie through.
+      if i128(length) * (counted.events - 1) >= counted.ladder.span { fail TooSlow.detector }
+      DeadTime.at_rate(length, counted.rate()) else fail TooSlow.detector
+    }
     :tubes(_) => DeadTime.of_tubes(counted) catch e { fail TooSlow.tube(e.number) }
   }
 }
