@@ -6,7 +6,7 @@ import ./gates { Time, Width }
 import ./run { Run }
 import ./silence { has_close_events, is_shortest, is_too_close }
 import ./stretch { Stretch }
-import ./tube { CloseEvents, find_close }
+import ./tube { CloseEvents, find_close, is_first_close }
 import ./tube_list { TubeList }
 import ./tube_run
 
@@ -27,6 +27,10 @@ pub fn Detector.count(self, buffer: EventBuffer, base: Width, stretch: Stretch) 
     } else {
       any tube_run.count(_, _, _, _, _) returned made { identical(result, made) }
     }
+  }
+
+  claim if succeeds and self is :whole(_) {
+    result.shortest is some(interval) and is_shortest(interval, result.ladder.times)
   }
 
   match self {
@@ -64,6 +68,7 @@ pub spec fn Detector.can_count(self, counted: Run) -> Bool {
 
 pub fn Detector.dead_time(self, counted: Run) -> DeadTime {
   claim if succeeds { @can_count(counted) }
+  claim if succeeds and self is :whole(length) { identical(result.mean, F64(length)) }
 
   match self {
     :whole(length) => {
@@ -83,12 +88,21 @@ pub spec fn Detector.is_too_quick(self, counted: Run) -> Bool {
   }
 }
 
+// Whether this is the shortest interval in the run, or else in the lowest such tube.
+pub spec fn Detector.is_closest(self, found: CloseEvents, counted: Run) -> Bool {
+  match self {
+    :whole(_) => found.tube is none and is_shortest(found.interval, counted.ladder.times)
+    :tubes(_) => is_first_close(found, counted.tubes)
+  }
+}
+
 pub fn Detector.close_events(self, counted: Run) -> CloseEvents? {
   proved require if self is :whole(_) {
     counted.shortest is some(interval) and is_shortest(interval, counted.ladder.times)
   }
 
   claim (result is not none) == @is_too_quick(counted)
+  claim if result is some(found) { @is_closest(found, counted) }
 
   :whole(length) = self else return find_close(counted.tubes)
   interval = try counted.shortest

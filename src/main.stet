@@ -14,9 +14,9 @@ import ./detector { Detector }
 import ./fit { Fit, Range }
 import ./report
 import ./run
-import ./silence { has_pause, is_longest, is_shortest }
+import ./silence { has_pause, is_longest }
 import ./stretch { Stretch }
-import ./tube { CloseEvents, is_first_close }
+import ./tube { CloseEvents }
 import ./tube_list
 import ./tube_run
 import ./verdict
@@ -168,13 +168,7 @@ fn analyze(buffer: EventBuffer, options: Options, detector: Detector) -> u8 {
 
   // That gives the shortest interval in the stretch, or else in the lowest such tube.
   claim before report.close_caution(named) {
-    any Detector.count(_, _, _, _) returned made {
-      if detector is :whole(_) {
-        named.tube is none and is_shortest(named.interval, made.ladder.times)
-      } else {
-        is_first_close(named, made.tubes)
-      }
-    }
+    any Detector.count(_, _, _, _) returned made { detector.is_closest(named, made) }
   }
 
   // A dead time that isn't below the mean time between events is refused, with nothing printed.
@@ -250,7 +244,15 @@ fn analyze(buffer: EventBuffer, options: Options, detector: Detector) -> u8 {
     return io.report(1, "feynman: no decay constant: {system.unquoted_line(report.reason(e))}")
   }
 
+  // The widest fitted width's drift is that of a point on the curve.
+  prove any point in points {
+    found.widths.last() == point.width
+      and point.spread is some(spread)
+      and spread.drift <= 2.0 * spread.error
+  }
+
   io.write_stdout("{summary}\n{report.estimates(found)}\n{report.curve_table(points, found)}")
+  prove if detector is :whole(length) { identical(found.dead_time.mean, F64(length)) }
   print_cautions(found, detector.close_events(counted))
   0
 }
