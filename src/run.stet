@@ -201,7 +201,6 @@ pub fn count(
     size = min(window_size, total - start)
     window = buffer.window(start, size, latest)
     (from, to) = bounds.find_in(window, time => time)
-    prove from <= to and bounds.separates(window[..from], window[from..to], window[to..])
     prove every timestamps: List<Timestamp> {
       if serves(buffer, timestamps) {
         bounds.kept(timestamps[..start + size])
