@@ -41,15 +41,16 @@ test "with dead time, the measured and the corrected excess each have their own 
     """
 }
 
-table Refused   | arguments: Str                              | message: Str {
-  torn          | "torn.run --gate 1ns --dead-time 0"         | "whole number of 8-byte timestamps"
-  out_of_order  | "out-of-order.run --gate 1ns --dead-time 0" | "event 4 is earlier than"
-  wide_gate     | "small.run --gate 1us --dead-time 0"        | "doesn't span two gates"
-  zero_gate     | "small.run --gate 0s --dead-time 0"         | "must be at least 1ns"
-  negative_dead | "small.run --gate 1ns --dead-time -1ns"     | "can't be negative"
-  always_dead   | "small.run --gate 1ns --dead-time 7ns"      | "mean time between events"
-  paused_wide   | "over.run --gate 2s --dead-time 0"          | "doesn't span two gates"
-  paused_dead   | "over.run --gate 1us --dead-time 6ms"       | "mean time between events"
+table Refused     | arguments: Str                              | message: Str {
+  torn            | "torn.run --gate 1ns --dead-time 0"         | "whole number of 8-byte timestamps"
+  out_of_order    | "out-of-order.run --gate 1ns --dead-time 0" | "event 4 is earlier than"
+  wide_gate       | "small.run --gate 1us --dead-time 0"        | "doesn't span two gates"
+  zero_gate       | "small.run --gate 0s --dead-time 0"         | "must be at least 1ns"
+  negative_dead   | "small.run --gate 1ns --dead-time -1ns"     | "can't be negative"
+  always_dead     | "small.run --gate 1ns --dead-time 7ns"      | "mean time between events"
+  rounded_to_dead | "longest.run --gate 1ns --dead-time 3074457345618258602ns" | "mean time between events"
+  paused_wide     | "over.run --gate 2s --dead-time 0"          | "doesn't span two gates"
+  paused_dead     | "over.run --gate 1us --dead-time 6ms"       | "mean time between events"
 }
 
 test "bad input is refused with the reason" {
@@ -362,17 +363,19 @@ test "a pause is numbered among all the file's events" {
   expect Log.lines == [paused + "1097.376599077 s after event 301, at 2.135028699 s"]
 }
 
-table RefusedTubes | arguments: Str                           | message: Str {
-  neither          | "small.run"                              | "--tubes or --dead-time is needed"
-  both             | "small.run --tubes 0:0 --dead-time 0"    | "--tubes and --dead-time can't both be given"
-  empty            | "small.run --tubes="                     | "--tubes has to be a list"
-  malformed        | "small.run --tubes 0:4"                  | "--tubes has to be a list"
-  backward         | "small.run --tubes 2-1:0"                | "--tubes has a backward range"
-  too_high         | "small.run --tubes 0-256:0"              | "--tubes has a number over 255"
-  repeated         | "small.run --tubes 0-2:100ns,2:100ns"    | "--tubes names tube 2 twice"
-  out_of_order     | "order.run --tubes 0-1:0"                | "event 6 is earlier than the one before it"
-  no_events        | "small.run --tubes 5:0"                  | "doesn't span two gates"
-  always_dead      | "small.run --tubes 2:1s,1:440ns,0:439ns" | "the dead time of tube 1 must be less"
+table RefusedTubes    | arguments: Str                                   | message: Str {
+  neither             | "small.run"                                      | "--tubes or --dead-time is needed"
+  both                | "small.run --tubes 0:0 --dead-time 0"            | "--tubes and --dead-time can't both be given"
+  empty               | "small.run --tubes="                             | "--tubes has to be a list"
+  malformed           | "small.run --tubes 0:4"                          | "--tubes has to be a list"
+  backward            | "small.run --tubes 2-1:0"                        | "--tubes has a backward range"
+  too_high            | "small.run --tubes 0-256:0"                      | "--tubes has a number over 255"
+  repeated            | "small.run --tubes 0-2:100ns,2:100ns"            | "--tubes names tube 2 twice"
+  out_of_order        | "order.run --tubes 0-1:0"                        | "event 6 is earlier than the one before it"
+  no_events           | "small.run --tubes 5:0"                          | "doesn't span two gates"
+  always_dead         | "small.run --tubes 2:1s,1:440ns,0:439ns"         | "the dead time of tube 1 must be less"
+  dead_among_left_out | "outside.run --tubes 2:1s,1:440ns,0:439ns"       | "the dead time of tube 1 must be less"
+  rounded_to_dead     | "high.run --tubes 255:54043195528445951ns,128:0" | "the dead time of tube 255 must be less"
 }
 
 test "bad tubes are refused with the reason" {
@@ -732,4 +735,54 @@ test "any events under half their dead time apart get a caution, if they're in t
   }
 
   expect Log.lines == cautions.first_items(1)
+}
+
+test "a time is rounded down to whole nanoseconds" {
+  options = "--gate 12.5ns --dead-time 0ns --stop 400ns --fit-from 12ns --fit-to 1000ns"
+  expect feynman("testdata/off-tick.run {options}") == 1
+  expect Stdout.out == expected_output("off-tick.txt")
+  expect Log.lines.any(line => line.contains("fewer than three usable"))
+}
+
+test "with a start of 0, a left-out tube whose events are all after the run has no line" {
+  options = "--gate 250ns --tubes 0-2:50ns --start 0ns --fit-from 250ns --fit-to 1000ns"
+  expect feynman("testdata/tubes-outside.run {options}") == 1
+  expect Stdout.out == expected_output("tubes-outside.txt")
+  expect Log.lines.any(line => line.contains("fewer than three usable"))
+}
+
+test "a pulser has no significant excess, and each error is at least that of Poisson events" {
+  options = "--gate 32768ns --dead-time 0ns --fit-from 32768ns --fit-to 131072ns"
+  expect feynman("testdata/pulser-pairs.run {options} --stop 0.008388608s") == 1
+  expect Stdout.out == expected_output("pulser-pairs.txt")
+  expect Log.lines.any(line => line.contains("no significant excess"))
+}
+
+test "a stop far past the run's end is a pause, and brings no gate wider than the run" {
+  options = "--gate 1000000ns --dead-time 0ns --fit-from 1000000ns --fit-to 4000000ns"
+  expect feynman("testdata/pulser-pairs.run {options} --stop 0.05s") == 1
+  expect Stdout.out == expected_output("pulser-pairs-late-stop.txt")
+  expect Log.lines == [
+    "feynman: no decay constant: --stop is past the run's end, "
+      + "which leaves a pause of 0.041660544 s after event 256, at 0.008339456 s",
+  ]
+}
+
+test "a curve that has levelled off by the base gate has no decay constant" {
+  expect fit_between("flat.run", "100000ns", "800000ns") == 1
+  expect Stdout.out == expected_output("flat.txt")
+  expect Log.lines.any(line => line.contains("too straight or too noisy"))
+}
+
+test "a stretch of tubes that starts inside a pause names all of it, and the event before it" {
+  options = "--gate 100000000ns --tubes 0-1:0 --fit-from 100000000ns --fit-to 1000000000ns"
+  expect feynman("testdata/tubes-ends.run {options} --start 31s") == 1
+  expect Stdout.out == expected_output("tubes-ends.txt")
+  expect Log.lines == [paused + "32.222694944 s after event 201, at 2.132788271 s"]
+}
+
+test "only a tube's intervals inside the stretch count for the caution about close events" {
+  expect fit_tubes_in("double-stretch.run", "0-1:8ns,2:20ns", "--start 10s --stop 130s") == 0
+  expect Stdout.out == expected_output("double-stretch.txt")
+  expect Log.lines == [too_close("events of tube 2", "0")]
 }
