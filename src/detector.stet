@@ -1,6 +1,7 @@
 // The two kinds of detector, and the steps of the analysis that differ between them.
 import grants
 import ./acquisition { EventBuffer }
+import ./counting
 import ./dead_time { DeadTime }
 import ./gates { Time, Width }
 import ./run { Run }
@@ -23,7 +24,7 @@ pub fn Detector.count(self, buffer: EventBuffer, base: Width, stretch: Stretch) 
   claim if succeeds {
     if self is :whole(_) {
       result.tubes.is_empty()
-        and any run.count(_, _, _, _) returned made { identical(result, made) }
+        and any counting.count(_, _, _, _) returned made { identical(result, made) }
     } else {
       any tube_run.count(_, _, _, _, _) returned made { identical(result, made) }
     }
@@ -34,7 +35,7 @@ pub fn Detector.count(self, buffer: EventBuffer, base: Width, stretch: Stretch) 
   }
 
   match self {
-    :whole(_) => run.count(buffer, base, stretch)
+    :whole(_) => counting.count(buffer, base, stretch)
     :tubes(list) => tube_run.count(buffer, base, list, stretch)
   }
 }

@@ -13,7 +13,7 @@ import ./dead_time { DeadTime }
 import ./detector { Detector }
 import ./fit { Fit, Range }
 import ./report
-import ./run
+import ./counting
 import ./silence { has_pause, is_longest }
 import ./stretch { Stretch }
 import ./tube { CloseEvents }
@@ -175,7 +175,7 @@ fn analyze(buffer: EventBuffer, options: Options, detector: Detector) -> u8 {
   claim before report.summary(shown, _) { detector.can_count(shown) }
 
   // Each stage is given the user's options, and what the stage before it found.
-  claim before run.count(read_from, base, part, _) {
+  claim before counting.count(read_from, base, part, _) {
     read_from == buffer and base == options.gate.ns and options.asks_for(part)
   }
 

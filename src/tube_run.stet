@@ -2,9 +2,10 @@
 import ./acquisition { Event, EventBuffer, Timestamp, serves_tubes, time_of, tube_of }
 import ./gates { Time, Width }
 import ./ladder { Ladder }
-import ./run {
-  Run, Unusable, WindowSize, bounds_of, check_events, empty_gates_mean_too_few, has_enough,
-  has_too_few, has_widths_for, is_placed, is_run_of, is_too_short, since,
+import ./run { Run }
+import ./counting {
+  Unusable, WindowSize, bounds_of, check_events, empty_gates_mean_too_few, has_enough, has_too_few,
+  has_widths_for, is_placed, is_run_of, is_too_short, since,
 }
 import ./silence { Pause, Silence, Silences, has_pause, is_longest }
 import ./stretch { Bounds, Stretch, inside, keeps_middle, skipped_by }
