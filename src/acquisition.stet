@@ -16,6 +16,9 @@ pub fn time_of(event: Event) -> Timestamp {
   Int(event % (1 << 56))
 }
 
+// How many events to ask the buffer for at a time.
+pub type WindowSize = Size where it >= 1
+
 // A handle to the buffer. The events stay in C until the handle is dropped.
 pub foreign type EventBuffer
 

@@ -1,9 +1,10 @@
 // Takes the events of a stretch of a run from the buffer to the ladder, a window at a time.
-import ./acquisition { EventBuffer, Timestamp, serves }
+import ./acquisition { EventBuffer, Timestamp, WindowSize, serves }
 import ./gates { Time, Width }
 import ./ladder { Ladder, is_widest }
 import ./run { Run }
-import ./silence { Pause, Silence, Silences, has_pause, is_longest, is_shortest }
+import ./search
+import ./silence { Silences, has_pause, is_longest, is_shortest }
 import ./stretch {
   Bounds, Stretch, inside, keeps_middle, skipped_by, span_of, start_of, stop_of, whole_file,
 }
@@ -66,19 +67,6 @@ pub spec fn has_widths_for(ladder: Ladder, timestamps: [Timestamp]) -> Bool {
     and is_widest(widest.width, ladder.span, span_of(timestamps))
 }
 
-// Whether the pause has the times of the run's event of this number, counting from 1, and the next.
-pub spec fn is_placed(pause: Pause, number: Int, timestamps: [Timestamp]) -> Bool {
-  1 <= number <= timestamps.size
-    and pause.at == timestamps[number - 1] - timestamps[0]
-    and if pause.until is some(time) {
-      number < timestamps.size and time == timestamps[number] - timestamps[0]
-    } else {
-      number == timestamps.size
-    }
-}
-
-pub type WindowSize = Size where it >= 1
-
 // The default window is small enough that its gates stay in the processor's cache.
 pub fn count(
   buffer: EventBuffer,
@@ -108,7 +96,7 @@ pub fn count(
   claim every timestamps: List<Timestamp> {
     if succeeds and serves(buffer, timestamps) and result.pause is some(pause) {
       pause.number == skipped_by(stretch, timestamps) + pause.silence.after
-        and is_placed(pause, pause.number, timestamps)
+        and search.is_placed(pause, pause.number - 1, :whole(0), timestamps.map(time => u64(time)))
     }
   }
 
@@ -143,10 +131,8 @@ pub fn count(
   claim if succeeds { has_enough(result) }
 
   if buffer.find_disorder() is some(position) { fail Unusable.out_of_order(position) }
+  (first, last) = search.ends(buffer, :whole(0), window_size)
   total = buffer.size()
-  first = if total == 0 { 0 } else { buffer.window(0, 1, 0)[0] }
-  last = if total == 0 { 0 } else { buffer.window(total - 1, 1, first)[0] }
-
   bounds = bounds_of(stretch, first, last, base)
   var ladder = Ladder(base, bounds.span, last - first)
   var silences = Silences(), start = 0, skipped = 0, latest: Timestamp = first
@@ -193,8 +179,16 @@ pub fn count(
   }
 
   check_events(silences.events, ladder)
-  pause = silences.pause(bounds.span)
-    .map(silence => place(silence, buffer, skipped + silence.after, first))
+  pause = silences.pause(bounds.span).map(
+    silence => search.place(
+      buffer,
+      :whole(0),
+      silence,
+      skipped + silence.after - 1,
+      first,
+      window_size,
+    )
+  )
   Run { start: bounds.start, events: silences.events, ladder, pause, shortest: silences.shortest }
 }
 
@@ -213,13 +207,6 @@ pub fn check_events(events: Size, ladder: Ladder) {
   if events < 2 { fail Unusable.too_few_events }
   widest = ladder.tallies.last() else fail Unusable.too_short  // The whole run is under one gate.
   if widest.events == 0 { fail Unusable.too_few_events }
-}
-
-// Finds a silence in the file, given the number of the event before it.
-fn place(silence: Silence, buffer: EventBuffer, number: Size, first: Timestamp) -> Pause {
-  around = buffer.window(number - 1, min(2, buffer.size() - number + 1), first)
-  times = since(first, around)
-  Pause { silence, number, at: times[0], until: times.get(1) }
 }
 
 pub fn since(start: Timestamp, window: [Timestamp]) -> List<Time> {

@@ -1,30 +1,18 @@
 // Makes a run of the named tubes' events, from a buffer that may hold other tubes' too.
-import ./acquisition { Event, EventBuffer, Timestamp, serves_tubes, time_of, tube_of }
+import ./acquisition { Event, EventBuffer, Timestamp, WindowSize, serves_tubes, time_of, tube_of }
 import ./gates { Time, Width }
 import ./ladder { Ladder }
 import ./run { Run }
 import ./counting {
-  Unusable, WindowSize, bounds_of, check_events, empty_gates_mean_too_few, has_enough, has_too_few,
-  has_widths_for, is_placed, is_run_of, is_too_short, since,
+  Unusable, bounds_of, check_events, empty_gates_mean_too_few, has_enough, has_too_few,
+  has_widths_for, is_run_of, is_too_short, since,
 }
-import ./silence { Pause, Silence, Silences, has_pause, is_longest }
+import ./detector { times_from, times_named }
+import ./search
+import ./silence { Silences, has_pause, is_longest }
 import ./stretch { Bounds, Stretch, inside, keeps_middle, skipped_by }
 import ./tube { Tube }
 import ./tube_list { TubeList }
-
-spec fn is_named(event: Event, list: TubeList) -> Bool {
-  list.dead_times[tube_of(event)] is not none
-}
-
-// The timestamps of the named tubes' events, merged.
-spec fn times_named(events: [Event], list: TubeList) -> [Timestamp] {
-  events.filter(event => is_named(event, list)).map(event => time_of(event))
-}
-
-// The timestamps of one tube's events.
-spec fn times_from(events: [Event], number: Int) -> [Timestamp] {
-  events.filter(event => tube_of(event) == number).map(event => time_of(event))
-}
 
 // Whether each tube has the dead time that the list gives it.
 spec fn follow(tubes: [Tube], list: TubeList) -> Bool {
@@ -33,13 +21,6 @@ spec fn follow(tubes: [Tube], list: TubeList) -> Bool {
 
 spec fn named_events(tubes: [Tube]) -> Int {
   tubes.sum(tube => if tube.dead_time is none { 0 } else { tube.silences.events })
-}
-
-// Whether the event at this position is a named tube's, and has this many of theirs before it.
-spec fn is_named_at(events: [Event], list: TubeList, position: Int, before: Int) -> Bool {
-  0 <= position < events.size
-    and is_named(events[position], list)
-    and times_named(events[..position], list).size == before
 }
 
 pub fn count(
@@ -81,8 +62,7 @@ pub fn count(
   claim every events: List<Event> {
     if succeeds and serves_tubes(buffer, events) and result.pause is some(pause) {
       before = skipped_by(stretch, times_named(events, list)) + pause.silence.after
-      is_named_at(events, list, pause.number - 1, before - 1)
-        and is_placed(pause, before, times_named(events, list))
+      search.is_placed(pause, before - 1, :tubes(list), events)
     }
   }
 
@@ -119,7 +99,7 @@ pub fn count(
   claim if succeeds { has_enough(result) }
 
   if buffer.find_disorder() is some(position) { fail Unusable.out_of_order(position) }
-  (first, last) = find_ends(buffer, list, window_size)
+  (first, last) = search.ends(buffer, :tubes(list), window_size)
   bounds = bounds_of(stretch, first, last, base)
   var ladder = Ladder(base, bounds.span, last - first)
 
@@ -174,7 +154,7 @@ pub fn count(
 
     named = named_times(window[from..to], list)
     if named.first() is some(earliest) and earliest < bounds.start + ladder.latest {
-      panic("the file has changed")
+      search.file_has_changed()
     }
 
     times = since(bounds.start, named)
@@ -195,7 +175,7 @@ pub fn count(
 
   check_events(silences.events, ladder)
   pause = silences.pause(bounds.span).map(silence => {
-    place(silence, buffer, list, skipped + silence.after, first, window_size)
+    search.place(buffer, :tubes(list), silence, skipped + silence.after - 1, first, window_size)
   })
 
   Run {
@@ -267,71 +247,6 @@ proof fn gains_middle(
   }
 }
 
-// Returns the named tubes' first and last timestamps, which are 0 if they have none.
-fn find_ends(
-  buffer: EventBuffer,
-  list: TubeList,
-  window_size: WindowSize,
-) -> (Timestamp, Timestamp) {
-  claim result.0 <= result.1 and every events: List<Event> {
-    if serves_tubes(buffer, events) {
-      named = times_named(events, list)
-      result.0 == (named.first() else 0) and result.1 == (named.last() else 0)
-    }
-  }
-
-  first_at = find_named(buffer, list, 0, window_size) else return (0, 0)
-  last_at = find_last_named(buffer, list, window_size) else panic("the file has changed")
-  first = time_at(buffer, first_at, 0)
-  (first, time_at(buffer, last_at, first))
-}
-
-// Finds a silence in the file, given how many of the named tubes' events are before it.
-fn place(
-  silence: Silence,
-  buffer: EventBuffer,
-  list: TubeList,
-  before: Size,
-  first: Timestamp,
-  window_size: WindowSize,
-) -> Pause {
-  claim result.silence == silence and every events: List<Event> {
-    if serves_tubes(buffer, events) and times_named(events, list).first() == first {
-      is_named_at(events, list, result.number - 1, before - 1)
-        and is_placed(result, before, times_named(events, list))
-    }
-  }
-
-  position = find_named(buffer, list, before - 1, window_size) else panic("the file has changed")
-  at = time_at(buffer, position, first) - first
-  next = find_named(buffer, list, before, window_size)
-  until = next.map(later => Time(time_at(buffer, later, first) - first))
-  prove every events: List<Event> {
-    if serves_tubes(buffer, events) {
-      times_named(events, list).get(before - 1) == time_of(events[position])
-        and if next is some(later) {
-          times_named(events, list).get(before) == time_of(events[later])
-        }
-    }
-  } by {
-    has_time_at(events, list, position, before - 1)
-    if next is some(later) { has_time_at(events, list, later, before) }
-  }
-
-  Pause { silence, number: position + 1, at, until }
-}
-
-proof fn has_time_at(events: [Event], list: TubeList, position: Int, before: Int) {
-  require is_named_at(events, list, position, before)
-  claim times_named(events, list).get(before) == time_of(events[position])
-
-  prove events == events[..position] + [events[position]] + events[position + 1..]
-}
-
-fn time_at(buffer: EventBuffer, position: Size, earliest: Timestamp) -> Timestamp {
-  time_of(buffer.tube_window(position, 1, earliest)[0])
-}
-
 fn add_to_tubes(edit tubes: [Tube], window: [Event], list: ProofOnly<TubeList>) {
   proved require follow(tubes, list)
   claim follow(tubes, list)
@@ -359,66 +274,4 @@ fn named_times(window: [Event], list: TubeList) -> List<Timestamp> {
   }
 
   times
-}
-
-// Returns the position of the named tubes' event that has this many of theirs before it.
-fn find_named(buffer: EventBuffer, list: TubeList, before: Size, window_size: WindowSize) -> Size? {
-  claim every events: List<Event> {
-    if serves_tubes(buffer, events) {
-      if result is some(position) {
-        is_named_at(events, list, position, before)
-      } else {
-        times_named(events, list).size <= before
-      }
-    }
-  }
-
-  total = buffer.size()
-  var start = 0, passed = 0
-  while start < total {
-    invariant passed <= before and every events: List<Event> {
-      if serves_tubes(buffer, events) {
-        start <= total == events.size and passed == times_named(events[..start], list).size
-      }
-    }
-
-    size = min(window_size, total - start)
-    window = buffer.tube_window(start, size, 0)
-    spec earlier = passed
-    for at, event in window {
-      invariant passed <= before and passed == earlier + times_named(window[..at], list).size
-
-      if not list.has(tube_of(event)) { continue }
-      if passed == before { return start + at }
-      passed += 1
-    }
-
-    start += size
-  }
-
-  none
-}
-
-fn find_last_named(buffer: EventBuffer, list: TubeList, window_size: WindowSize) -> Size? {
-  claim every events: List<Event> {
-    if serves_tubes(buffer, events) and result is some(position) {
-      position < events.size and times_named(events, list).last() == time_of(events[position])
-    }
-  }
-
-  var end = buffer.size()
-  while end > 0 {
-    invariant every events: List<Event> {
-      if serves_tubes(buffer, events) {
-        end <= events.size and every later in end..events.size { not is_named(events[later], list) }
-      }
-    }
-
-    size = min(window_size, end)
-    end -= size
-    window = buffer.tube_window(end, size, 0)
-    if window.find_last_where(event => list.has(tube_of(event))) is some(at) { return end + at }
-  }
-
-  none
 }

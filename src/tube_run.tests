@@ -4,6 +4,7 @@ import tasks
 import ./acquisition { Acquisition }
 import ./assembly
 import ./recording { TubeRecording, event }
+import ./silence { Silence }
 import ./stretch { whole_file }
 import ./tube_list
 
