@@ -3,21 +3,23 @@ import sim
 import tasks
 import ./acquisition { Acquisition }
 
+const whole = Detector.whole(0)
+
 test "gates start at the first event, whatever the window's size" {
   buffer = EventBuffer.open(grants.readable("testdata/small.run"))
-  run = count(buffer, 10, whole_file, each(1..12))
+  run = count(buffer, whole, 10, whole_file, each(1..12))
   expect run.events == 10 and run.ladder.span == 55
   expect run.ladder.tallies.map(tally => (tally.events, tally.squares)) == [(8, 18), (6, 26)]
 }
 
 test "timestamps may reach the end of their range" {
-  run = count(EventBuffer.open(grants.readable("testdata/longest.run")), 1, whole_file)
+  run = count(EventBuffer.open(grants.readable("testdata/longest.run")), whole, 1, whole_file)
   expect run.ladder.span == Int.max_value() and run.ladder.tallies[0].events == 3
 }
 
 test "a run that's out of order is refused with the place" {
   buffer = EventBuffer.open(grants.readable("testdata/out-of-order.run"))
-  expect count(buffer, 1, whole_file) fails Unusable.out_of_order(3)
+  expect count(buffer, whole, 1, whole_file) fails Unusable.out_of_order(3)
 }
 
 test "disorder that C overlooks still stops the count, inside a window or between two" {
@@ -28,6 +30,7 @@ test "disorder that C overlooks still stops the count, inside a window or betwee
   expect tasks.isolated(() => {
     count(
       EventBuffer.open(grants.readable("testdata/out-of-order.run")),
+      whole,
       1,
       stretch,
       window_size,
@@ -38,11 +41,13 @@ test "disorder that C overlooks still stops the count, inside a window or betwee
 test "a run without two gates is refused" {
   expect count(
     EventBuffer.open(grants.readable("testdata/empty.run")),
+    whole,
     1,
     whole_file,
   ) fails :too_short
   expect count(
     EventBuffer.open(grants.readable("testdata/small.run")),
+    whole,
     28,
     whole_file,
   ) fails :too_short
@@ -56,7 +61,7 @@ fn count_file(
   window_size: WindowSize = 8192,
 ) -> Run {
   buffer = EventBuffer.open(grants.readable("testdata/{name}"))
-  count(buffer, base, Stretch { start, stop }, window_size)
+  count(buffer, whole, base, Stretch { start, stop }, window_size)
 }
 
 test "every stretch has the events and the gates of a plain model" {
@@ -127,7 +132,12 @@ Pulser is Acquisition {
 test "a run of 16 MB is counted in 2 MB, so no copy of it is kept" {
   events = tasks.isolated(limits: tasks.Limits { memory: 2 << 20 }, () => {
     with Acquisition = Pulser { events: 2_000_000 } {
-      count(EventBuffer.open(grants.readable("testdata/empty.run")), 1_000_000, whole_file).events
+      count(
+        EventBuffer.open(grants.readable("testdata/empty.run")),
+        whole,
+        1_000_000,
+        whole_file,
+      ).events
     }
   })
 

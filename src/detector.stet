@@ -1,15 +1,12 @@
 // The two kinds of detector, and the steps of the analysis that differ between them.
 import grants
 import ./acquisition { Event, EventBuffer, Timestamp, serves, serves_tubes, time_of, tube_of }
-import ./counting
 import ./dead_time { DeadTime }
-import ./gates { Time, Width }
+import ./gates { Time }
 import ./run { Run }
 import ./silence { has_close_events, is_shortest, is_too_close }
-import ./stretch { Stretch }
 import ./tube { CloseEvents, find_close, is_first_close }
 import ./tube_list { TubeList }
-import ./tube_run
 
 pub type Detector = whole(dead_time: Time) | tubes(TubeList)
 
@@ -49,26 +46,6 @@ pub spec fn times_named(events: [Event], list: TubeList) -> [Timestamp] {
 // The timestamps of one tube's events.
 pub spec fn times_from(events: [Event], number: Int) -> [Timestamp] {
   events.filter(event => tube_of(event) == number).map(event => time_of(event))
-}
-
-pub fn Detector.count(self, buffer: EventBuffer, base: Width, stretch: Stretch) -> Run {
-  claim if succeeds {
-    if self is :whole(_) {
-      result.tubes.is_empty()
-        and any counting.count(_, _, _, _) returned made { identical(result, made) }
-    } else {
-      any tube_run.count(_, _, _, _, _) returned made { identical(result, made) }
-    }
-  }
-
-  claim if succeeds and self is :whole(_) {
-    result.shortest is some(interval) and is_shortest(interval, result.ladder.times)
-  }
-
-  match self {
-    :whole(_) => counting.count(buffer, base, stretch)
-    :tubes(list) => tube_run.count(buffer, base, list, stretch)
-  }
 }
 
 // What couldn't have counted as fast as it did.

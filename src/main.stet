@@ -18,7 +18,6 @@ import ./silence { has_pause, is_longest }
 import ./stretch { Stretch }
 import ./tube { CloseEvents }
 import ./tube_list
-import ./tube_run
 import ./verdict
 
 // Fits the prompt decay constant to a run's Feynman curve. Times have units: 250ns, 1.5us, 20ms.
@@ -79,14 +78,14 @@ claim before EventBuffer.tube_window(_, _, size, _) { size <= 8192 }
 
 // No decay constant is reported from a run with a pause, wherever it falls.
 claim before report.estimates(_) {
-  any Detector.count(_, _, _, _) returned made {
+  any counting.count(_, _, _, _, _) returned made {
     not has_pause(made.ladder.times, made.ladder.span)
   }
 }
 
 // Nor if a named tube falls silent.
 claim before report.estimates(_) {
-  any Detector.count(_, _, _, _) returned made { not made.has_silent_tube() }
+  any counting.count(_, _, _, _, _) returned made { not made.has_silent_tube() }
 }
 
 // Nor from a fit whose widths, in nanoseconds, are all more than twice its 1 / alpha.
@@ -96,7 +95,7 @@ claim before report.estimates(shown) {
 
 // Nor from one that rests on too few chains.
 claim before report.estimates(shown) {
-  any Detector.count(_, _, _, _) returned made {
+  any counting.count(_, _, _, _, _) returned made {
     F64(made.events) >= 150.0 * (1.0 + shown.amplitude.value)
   }
 }
@@ -117,7 +116,7 @@ claim before report.estimates(shown) { shown.amplitude.value >= 10.0 * shown.amp
 
 // A run is refused for a pause only if it has one, and then always, with its longest silence named.
 claim before report.reason(refusal) {
-  any Detector.count(_, _, _, _) returned made {
+  any counting.count(_, _, _, _, _) returned made {
     if refusal is :paused(named) {
       has_pause(made.ladder.times, made.ladder.span)
         and is_longest(named.silence, made.ladder.times, made.ladder.span)
@@ -129,7 +128,7 @@ claim before report.reason(refusal) {
 
 // Otherwise it's refused for the lowest named tube that falls silent, if there is one.
 claim before report.reason(refusal) {
-  any Detector.count(_, _, _, _) returned made {
+  any counting.count(_, _, _, _, _) returned made {
     if refusal is :silent(named) {
       made.is_first_silent(named)
     } else {
@@ -160,7 +159,7 @@ fn analyze(buffer: EventBuffer, options: Options, detector: Detector) -> u8 {
     report.estimates.calls.size == 1 and any report.estimates(shown) returned _ {
       mean = if detector is :whole(length) { F64(length) } else { shown.dead_time.mean }
       for_bias = if mean * shown.decay_constant.value <= 1e7 { 0 } else { 1 }
-      any Detector.count(_, _, _, _) returned made {
+      any counting.count(_, _, _, _, _) returned made {
         Log.line.calls.size == for_bias + if detector.is_too_quick(made) { 1 } else { 0 }
       }
     }
@@ -168,30 +167,23 @@ fn analyze(buffer: EventBuffer, options: Options, detector: Detector) -> u8 {
 
   // That gives the shortest interval in the stretch, or else in the lowest such tube.
   claim before report.close_caution(named) {
-    any Detector.count(_, _, _, _) returned made { detector.is_closest(named, made) }
+    any counting.count(_, _, _, _, _) returned made { detector.is_closest(named, made) }
   }
 
   // A dead time that isn't below the mean time between events is refused, with nothing printed.
   claim before report.summary(shown, _) { detector.can_count(shown) }
 
   // Each stage is given the user's options, and what the stage before it found.
-  claim before counting.count(read_from, base, part, _) {
-    read_from == buffer and base == options.gate.ns and options.asks_for(part)
-  }
-
-  claim before tube_run.count(read_from, base, list, part, _) {
-    read_from == buffer
-      and base == options.gate.ns
-      and detector == :tubes(list)
-      and options.asks_for(part)
+  claim before counting.count(read_from, kind, base, part, _) {
+    read_from == buffer and kind == detector and base == options.gate.ns and options.asks_for(part)
   }
 
   claim before report.summary(shown, _) {
-    any Detector.count(_, _, _, _) returned made { identical(shown, made) }
+    any counting.count(_, _, _, _, _) returned made { identical(shown, made) }
   }
 
   claim before curve.points(ladder, given) {
-    any Detector.count(_, _, _, _) returned made {
+    any counting.count(_, _, _, _, _) returned made {
       identical(ladder, made.ladder)
         and if detector is :whole(length) {
           given.longest == length
@@ -214,7 +206,7 @@ fn analyze(buffer: EventBuffer, options: Options, detector: Detector) -> u8 {
   }
 
   claim before verdict.accepted_fit(judged, _, _) {
-    any Detector.count(_, _, _, _) returned made { identical(judged, made) }
+    any counting.count(_, _, _, _, _) returned made { identical(judged, made) }
   }
 
   claim before fit.fit(samples, given) {
@@ -229,7 +221,7 @@ fn analyze(buffer: EventBuffer, options: Options, detector: Detector) -> u8 {
       }
   }
 
-  counted = detector.count(buffer, options.gate.ns, options.stretch()) catch e {
+  counted = counting.count(buffer, detector, options.gate.ns, options.stretch()) catch e {
     return io.report(2, "feynman: {options.run}: {e}")
   }
 

@@ -1,22 +1,27 @@
+// Counts files of several tubes. counting.tests has those of a whole detector.
 import grants
 import sim
 import tasks
-import ./acquisition { Acquisition }
+import ./acquisition { Acquisition, Event, EventBuffer, Timestamp, WindowSize }
 import ./assembly
+import ./counting { Unusable, count }
+import ./gates { Width }
+import ./ladder { Ladder }
 import ./recording { TubeRecording, event }
+import ./run { Run }
 import ./silence { Silence }
-import ./stretch { whole_file }
+import ./stretch { Stretch, whole_file }
 import ./tube_list
 
 fn count_file(name: Str, base: Width, list: Str, window_size: WindowSize = 8192) -> Run {
   buffer = EventBuffer.open_tubes(grants.readable("testdata/{name}"))
-  count(buffer, base, tube_list.parse(list), whole_file, window_size)
+  count(buffer, :tubes(tube_list.parse(list)), base, whole_file, window_size)
 }
 
 fn count_events(events: [Event], list: Str, stretch: Stretch, window_size: WindowSize) -> Run {
   buffer = EventBuffer.open_tubes(grants.readable("testdata/empty.run"))
   with Acquisition = TubeRecording { events } {
-    count(buffer, 1, tube_list.parse(list), stretch, window_size)
+    count(buffer, :tubes(tube_list.parse(list)), 1, stretch, window_size)
   }
 }
 
