@@ -6,71 +6,17 @@ import cli
 import grants
 import io
 import system
-import time { NanoDuration }
 import ./acquisition { EventBuffer }
 import ./curve
 import ./dead_time { DeadTime }
 import ./detector { Detector }
-import ./fit { Fit, Range }
+import ./fit { Fit }
+import ./options { Options }
 import ./report
 import ./counting
 import ./silence { has_pause, is_longest }
-import ./stretch { Stretch }
 import ./tube { CloseEvents }
-import ./tube_list
 import ./verdict
-
-// Fits the prompt decay constant to a run's Feynman curve. Times have units: 250ns, 1.5us, 20ms.
-data Options {
-  run: cli.File,            // 64-bit little-endian timestamps, in nanoseconds
-  gate: Positive,           // the base gate width
-  dead_time: NotNegative?,  // how long the detector is dead after each count, or 0
-  tubes: Text?,             // or else each tube's dead time, as in 0-13:4us,15:2.5us,20:0
-  fit_from: Positive,       // the narrowest gate width to fit
-  fit_to: Positive,         // the widest gate width to fit
-  start: NotNegative?,      // where to start, counting from the run's first event
-  stop: NotNegative?,       // where to stop, counted the same way, if not at its last event
-}
-  where fit_from.ns <= fit_to.ns, "--fit-from is above --fit-to",
-    not (stop is some(end) and end.ns <= (start?.ns else 0)), "--stop isn't after the start"
-
-Options is cli.Cli {
-  run as "RUN",
-  gate as "--gate TIME",
-  dead_time as "--dead-time TIME",
-  tubes as "--tubes LIST",
-  fit_from as "--fit-from TIME",
-  fit_to as "--fit-to TIME",
-  start as "--start TIME",
-  stop as "--stop TIME"
-}
-
-type Positive = NanoDuration where it.ns > 0, "must be at least 1ns"
-type NotNegative = NanoDuration where it.ns >= 0, "can't be negative"
-
-fn Options.detector(self) -> Detector {
-  claim if succeeds {
-    match result {
-      :whole(length) => @tubes is none and @dead_time?.ns == length
-      :tubes(list) => @dead_time is none
-        and any tube_list.parse(text) returned parsed { @tubes == text and parsed == list }
-    }
-  }
-
-  match (@dead_time, @tubes) {
-    (some(length), none) => :whole(length.ns)
-    (none, some(list)) =>
-      :tubes(tube_list.parse(list) catch e { fail cli.invalid("feynman", "--tubes {e}") })
-    (none, none) => fail cli.invalid("feynman", "--tubes or --dead-time is needed")
-    (some(_), some(_)) => fail cli.invalid("feynman", "--tubes and --dead-time can't both be given")
-  }
-}
-
-fn Options.stretch(self) -> Stretch { Stretch { start: @start?.ns, stop: @stop?.ns } }
-
-spec fn Options.asks_for(self, stretch: Stretch) -> Bool {
-  stretch.start == @start?.ns and stretch.stop == @stop?.ns
-}
 
 // Only a small window of the run crosses over from C at a time, however long the run is.
 claim before EventBuffer.window(_, _, size, _) { size <= 8192 }
@@ -227,9 +173,8 @@ fn analyze(buffer: EventBuffer, options: Options, detector: Detector) -> u8 {
 
   dead_time = detector.dead_time(counted) catch e { return io.report(2, "feynman: {e}") }
   points = curve.points(counted.ladder, dead_time)
-  range = Range { from: options.fit_from.ns, to: options.fit_to.ns }
   summary = report.summary(counted, dead_time)
-  samples = fit.select(points, range, dead_time.longest)
+  samples = fit.select(points, options.range(), dead_time.longest)
   found = verdict.accepted_fit(counted, samples, dead_time) catch e {
     // The curve is what shows which range to try next.
     io.write_stdout("{summary}\n{report.curve_table(points, none)}")
