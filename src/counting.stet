@@ -6,7 +6,7 @@ import ./ladder { Ladder, is_widest }
 import ./reader { Reader, are_tubes_of }
 import ./run { Run }
 import ./search
-import ./silence { Silences, has_pause, is_longest, is_shortest }
+import ./silence { Silences }
 import ./stretch { Bounds, Stretch, inside, skipped_by, span_of, start_of, stop_of, whole_file }
 
 pub type Unusable = out_of_order(position: Size) | too_short | too_few_events
@@ -29,8 +29,13 @@ pub fn count(
   stretch: Stretch,
   window_size: WindowSize = 8192,
 ) -> Run {
-  claim if succeeds { is_complete(result, detector) and has_enough(result) }
-  claim if succeeds { has_widths_from(base, result.ladder, stretch) }
+  claim if succeeds {
+    result.is_consistent() and are_tubes_of(result.tubes, detector, result.events)
+  }
+
+  claim if succeeds {
+    has_widths_from(base, result.ladder, stretch) and has_enough(result)
+  }
 
   // So the ladder's claims about its gates are about the file's own events and span.
   claim every events: List<Event> {
@@ -130,16 +135,6 @@ fn since(start: Timestamp, timestamps: [Timestamp], latest: Time) -> List<Time> 
 }
 
 // The rest of this file is the terms of `count`'s claims.
-
-// Whether the run's totals, its tubes and its pause all come from the events in its ladder. A pause
-// is found if those have one, and only then.
-spec fn is_complete(run: Run, detector: Detector) -> Bool {
-  run.events == run.ladder.times.size
-    and are_tubes_of(run.tubes, detector, run.events)
-    and (run.shortest is some(length) and is_shortest(length, run.ladder.times))
-    and (run.pause is not none) == has_pause(run.ladder.times, run.ladder.span)
-    and if run.pause is some(pause) { is_longest(pause.silence, run.ladder.times, run.ladder.span) }
-}
 
 // Whether the widths start at the base, and go on for as long as two gates fit.
 spec fn has_widths_from(base: Int, ladder: Ladder, stretch: Stretch) -> Bool {

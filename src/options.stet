@@ -55,7 +55,3 @@ pub fn Options.detector(self) -> Detector {
 pub fn Options.stretch(self) -> Stretch { Stretch { start: @start?.ns, stop: @stop?.ns } }
 
 pub fn Options.range(self) -> Range { Range { from: @fit_from.ns, to: @fit_to.ns } }
-
-pub spec fn Options.asks_for(self, stretch: Stretch) -> Bool {
-  stretch.start == @start?.ns and stretch.stop == @stop?.ns
-}

@@ -2,7 +2,7 @@
 import ./acquisition { Timestamp }
 import ./gates { Time }
 import ./ladder { Ladder }
-import ./silence { Pause }
+import ./silence { Pause, has_pause, is_longest, is_shortest }
 import ./tube { SilentTube, Tube, falls_silent, find_silent, is_longest_silence }
 
 pub data Run {
@@ -12,6 +12,15 @@ pub data Run {
   pause: Pause?,
   shortest: Time?,         // Of the intervals between its events.
   tubes: List<Tube> = [],  // Indexed by number, or empty if the file doesn't have tubes.
+}
+
+// Whether the totals and the pause all come from the events in the ladder. There's a pause if those
+// have one, and only then.
+pub spec fn Run.is_consistent(self) -> Bool {
+  @events == @ladder.times.size
+    and (@shortest is some(length) and is_shortest(length, @ladder.times))
+    and (@pause is not none) == has_pause(@ladder.times, @ladder.span)
+    and if @pause is some(pause) { is_longest(pause.silence, @ladder.times, @ladder.span) }
 }
 
 // The measured count rate per second. There's one fewer interval than there are events.

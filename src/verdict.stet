@@ -2,6 +2,7 @@
 import ./curve { Spread }
 import ./dead_time { DeadTime }
 import ./fit { Estimate, Fit, NoFit, Sample, is_widening }
+import ./promises { has_chains, has_one_rate, is_precise, is_the_fit, starts_early }
 import ./run { Run }
 import ./silence { Pause }
 import ./tube { SilentTube }
@@ -19,21 +20,7 @@ pub type Refusal =
 pub fn accepted_fit(run: Run, samples: [Sample], dead_time: DeadTime) -> Fit {
   proved require is_widening(samples)
 
-  claim if succeeds {
-    any fit.fit(_, _) returned found { identical(result, found) }
-  }
-
-  claim if succeeds {
-    (any width in result.widths { F64(width) * result.decay_constant.value <= 2e9 })
-      and F64(run.events) >= 150.0 * (1.0 + result.amplitude.value)
-      and result.amplitude.value >= 10.0 * result.amplitude.error
-  }
-
-  claim if succeeds {
-    samples.last() is some(widest)
-      and result.widths.last() == widest.width
-      and widest.spread.drift <= 2.0 * widest.spread.error
-  }
+  claim if succeeds { is_the_fit(result) }
 
   // A pause comes before any other reason, whatever the range.
   claim (fails :paused(_)) == (run.pause is not none)
@@ -48,17 +35,19 @@ pub fn accepted_fit(run: Run, samples: [Sample], dead_time: DeadTime) -> Fit {
     fit.fit called and (fails :no_fit(_)) == (fit.fit failed _)
   }
 
-  // A fit that passed those is refused if it's past a limit, and only then.
+  // A fit that passed those is refused for the first limit that it's past, and otherwise accepted.
   claim every fit.fit(_, _) returned found {
-    is_early = F64(found.widths[0]) * found.decay_constant.value <= 2e9
-    has_chains = F64(run.events) >= 150.0 * (1.0 + found.amplitude.value)
-    widest = samples[samples.size - 1].spread
-    has_one_rate = widest.drift <= 2.0 * widest.error
-    is_precise = found.amplitude.value >= 10.0 * found.amplitude.error
-    (fails :starts_late) == not is_early
-      and (fails :too_few_chains) == (is_early and not has_chains)
-      and (fails :unsteady) == (is_early and has_chains and not has_one_rate)
-      and (fails :imprecise) == (is_early and has_chains and has_one_rate and not is_precise)
+    if not starts_early(found) {
+      fails :starts_late
+    } else if not has_chains(found, run) {
+      fails :too_few_chains
+    } else if not has_one_rate(samples[samples.size - 1].spread) {
+      fails :unsteady
+    } else if not is_precise(found) {
+      fails :imprecise
+    } else {
+      succeeds
+    }
   }
 
   if run.pause is some(pause) { fail Refusal.paused(pause) }
