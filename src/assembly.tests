@@ -6,6 +6,7 @@ import ./ladder { Ladder }
 import ./run { Run }
 import ./silence { Pause, Silences }
 import ./tube { Tube }
+import ./tube_list { TubeList }
 
 // Rates are per second. Each neutron is detected, is captured or causes a fission that frees two.
 pub data Assembly { source: F64, detection: F64, capture: F64, fission: F64 }
@@ -79,7 +80,22 @@ pub fn record_tubes(arrivals: [Int], dead_times: [Time], base: Width) -> Run {
   Run { ..record(times, 0, base), tubes }
 }
 
+// The dead time of a whole detector in this run.
+pub fn of_whole(length: Time, run: Run) -> DeadTime { DeadTime(:whole(length), run) }
+
+// The dead time of this run's tubes.
+pub fn of_tubes(run: Run) -> DeadTime {
+  var list = TubeList { dead_times: [none; 256] }
+  for number, tube in run.tubes { list.dead_times[number] = tube.dead_time }
+  DeadTime(:tubes(list), run)
+}
+
+// The dead time of a detector with this mean time between events.
+pub fn at_period(length: Time, period: Time) -> DeadTime {
+  of_whole(length, record([0, period], 0, period))
+}
+
 // The dead time of a detector that hardly ever counts.
 pub fn dead_for(length: Time) -> DeadTime {
-  DeadTime.at_rate(length, 0.0) else panic("it's never dead")
+  at_period(length, Int.max_value()) catch _ { panic("it's never dead") }
 }

@@ -1,9 +1,9 @@
-import ./assembly { Assembly }
+import ./assembly { Assembly, at_period, dead_for }
 
 fn curve_of(times: [gates.Time], base: Width) -> List<Point> {
   var ladder = Ladder(base, times.last() else 0)
   ladder.add(times)
-  points(ladder, DeadTime.at_rate(0, 1.0) else panic("it's never dead"))
+  points(ladder, dead_for(0))
 }
 
 test "the excess is as worked out by hand" {
@@ -70,7 +70,7 @@ test "each point, replicate and error is that of a plain model" (ticks: List<u8>
   times = (ticks.map(tick => 2 * Int(tick)) + List.filled_by(40, at => 6 * at) + [end]).sorted()
   var ladder = Ladder(2, end)
   ladder.add(times.map(time => gates.Time(time)))
-  found = points(ladder, try DeadTime.at_rate(1, 2e8))  // It's dead for a fifth of the time.
+  found = points(ladder, at_period(1, 5))  // It's dead for a fifth of the time.
   for point in found[..3] {
     size = end / point.width
     counts = List.filled_by(size, gate => times.count(time => time / point.width == gate))

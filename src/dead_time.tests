@@ -1,23 +1,24 @@
-import ./assembly { Assembly, multiplying, record, record_tubes }
+import ./assembly { Assembly, at_period, multiplying, of_tubes, of_whole, record, record_tubes }
 import ./curve { Point }
 import ./ladder { Ladder }
 import ./tube { Tube }
 
 fn curve_of(arrivals: [Int], length: Time, base: Width) -> List<Point> {
   run = record(arrivals, length, base)
-  curve.points(run.ladder, DeadTime.at_rate(length, run.rate()) else panic("it counted them"))
+  curve.points(run.ladder, of_whole(length, run))
 }
 
 test "no dead time changes nothing" {
-  expect (try DeadTime.at_rate(0, 1e6)).corrected(0.25, each(1, 1000)) == 0.25
+  expect at_period(0, 1000).corrected(0.25, each(1, 1000)) == 0.25
 }
 
 test "a detector can't be dead for the whole run" {
-  expect DeadTime.at_rate(1000, 1e6) is none and DeadTime.at_rate(999, 1e6) is not none
+  expect at_period(1000, 1000) fails TooSlow { tube: none }
+  expect at_period(999, 1000) succeeds
 }
 
 test "at a low rate, the correction is R d (2 - d / T)" {
-  dead_time = try DeadTime.at_rate(1000, 1.0)
+  dead_time = at_period(1000, 1_000_000_000)
   expect dead_time.corrected(0.0, 4000).is_near(1.75e-6, 1e-11)
 }
 
@@ -39,16 +40,16 @@ fn renewal_excess(lost: F64, dead_times_wide: F64) -> F64 {
 }
 
 test "the correction removes the exact excess of events with no chains" {
-  lost = each(0.01, 0.2, 0.5)
+  (lost, period) = each((0.01, 100_000), (0.2, 5000), (0.5, 2000))
   width = each(1, 600, 1000, 16_000, 64_000)
-  dead_time = try DeadTime.at_rate(1000, lost * 1e6)
+  dead_time = at_period(1000, period)
   expect dead_time.corrected(renewal_excess(lost, F64(width) / 1000.0), width).abs() < 1e-8
 }
 
 test "for gates of a few dead times, it's only out by a term in the square of the lost share" {
-  lost = each(0.001, 0.01, 0.2, 0.5)
+  (lost, period) = each((0.001, 1_000_000), (0.01, 100_000), (0.2, 5000), (0.5, 2000))
   width = each(1001, 1500, 1999, 2000, 3000, 4000, 8000)
-  dead_time = try DeadTime.at_rate(1000, lost * 1e6)
+  dead_time = at_period(1000, period)
   exact = renewal_excess(lost, F64(width) / 1000.0)
   expect dead_time.excess_without_chains(width).is_near(exact, lost * lost / 2.0)
 }
@@ -88,7 +89,7 @@ fn run_of(span: Time, given: [(Size, Time?)]) -> Run {
 
 test "one tube is corrected like a whole detector" {
   run = run_of(100_000, [(21, 1000)])
-  (tube, whole) = (DeadTime.of_tubes(run), try DeadTime.at_rate(1000, run.rate()))
+  (tube, whole) = (of_tubes(run), of_whole(1000, run))
   width = each(600, 1000, 1001, 64_000)
   expect tube.corrected(0.25, width).is_near(whole.corrected(0.25, width), 1e-12)
   expect tube.lost.is_near(0.2, 1e-12) and tube.longest == 1000
@@ -96,7 +97,7 @@ test "one tube is corrected like a whole detector" {
 
 test "several tubes' correction is as worked out by hand" {
   // R is 1 per us. So s is 3/4 and 1/4, p is 3/10 and 1/2, A is 13/20 and B is 11/7.
-  dead_time = DeadTime.of_tubes(run_of(7000, [(6, 400), (9, none), (2, 2000), (0, 5000)]))
+  dead_time = of_tubes(run_of(7000, [(6, 400), (9, none), (2, 2000), (0, 5000)]))
   expect dead_time.lost.is_near(4.0 / 11.0, 1e-12) and dead_time.longest == 5000
 
   // At 1 us, E is -0.51 + 0.12 * 0.645 for the first, and -0.25 for the other, whose gate is
@@ -107,7 +108,7 @@ test "several tubes' correction is as worked out by hand" {
 
 test "tubes with no dead time are never dead, however their shares are rounded" (counts: [u8; 7]) {
   run = run_of(1000, counts.map(count => (Size(Int(count) + 1), some(Time(0)))))
-  expect DeadTime.of_tubes(run).lost.to_fixed(20) == F64(0).to_fixed(20)
+  expect of_tubes(run).lost.to_fixed(20) == F64(0).to_fixed(20)
 }
 
 test "a p of exactly 1 is refused, and the lowest such tube is named" (a: u8, b: u8, scale: u16) {
@@ -115,26 +116,21 @@ test "a p of exactly 1 is refused, and the lowest such tube is named" (a: u8, b:
   (own, others) = (Size(Int(a) + 1), Size(Int(b) + 1))
   length = Time((own + others) * (Int(scale) + 1))
   span = Time(own * (own + others - 1) * (Int(scale) + 1))
-  expect DeadTime.of_tubes(run_of(span, [(others, 0), (5, none), (own, length - 1)])) succeeds
-  expect DeadTime.of_tubes(run_of(span, [(others, 0), (5, none), (own, length)])) fails AlwaysDead {
-    number: 2,
-  }
+  expect of_tubes(run_of(span, [(others, 0), (5, none), (own, length - 1)])) succeeds
+  tied = run_of(span, [(others, 0), (5, none), (own, length)])
+  expect of_tubes(tied) fails TooSlow { tube: some(2) }
 
-  expect DeadTime.of_tubes(run_of(span, [
-    (others, Int.max_value()),
-    (5, none),
-    (own, length),
-  ])) fails AlwaysDead { number: 0 }
+  both = run_of(span, [(others, Int.max_value()), (5, none), (own, length)])
+  expect of_tubes(both) fails TooSlow { tube: some(0) }
 }
 
 test "a p too large to work out is refused too" {
-  run = Run { ..run_of(1000, []), events: 1 << 40 }
-  expect lost_by_tube(1 << 40, Int.max_value(), run) >= 1.0
+  expect lost_share(Int.max_value(), 1 << 40, 1 << 40, 1000) is none
 }
 
 fn tubes_curve_of(arrivals: [Int], dead_times: [Time], base: Width) -> List<Point> {
   run = record_tubes(arrivals, dead_times, base)
-  curve.points(run.ladder, DeadTime.of_tubes(run))
+  curve.points(run.ladder, of_tubes(run))
 }
 
 test "events with no chains have no excess once unequal tubes are corrected" {

@@ -1,7 +1,6 @@
 // The two kinds of detector, and the steps of the analysis that differ between them.
 import grants
 import ./acquisition { Event, EventBuffer, Timestamp, serves, serves_tubes, time_of, tube_of }
-import ./dead_time { DeadTime }
 import ./gates { Time }
 import ./run { Run }
 import ./silence { has_close_events, is_shortest, is_too_close }
@@ -46,47 +45,6 @@ pub spec fn times_named(events: [Event], list: TubeList) -> [Timestamp] {
 // The timestamps of one tube's events.
 pub spec fn times_from(events: [Event], number: Int) -> [Timestamp] {
   events.filter(event => tube_of(event) == number).map(event => time_of(event))
-}
-
-// What couldn't have counted as fast as it did.
-pub type TooSlow = detector | tube(number: Size)
-
-pub TooSlow is Shown {
-  fn text(self) -> LogLine {
-    match self {
-      :detector => "--dead-time must be less than the mean time between events"
-      :tube(number) =>
-        "the dead time of tube {number} must be less than the mean time between its events"
-    }
-  }
-}
-
-// Whether each dead time is below the mean time between events. That's 1 / R for a whole detector,
-// and 1 / (s R) for a tube.
-pub spec fn Detector.can_count(self, counted: Run) -> Bool {
-  intervals = counted.events - 1
-  match self {
-    :whole(length) => length * intervals < counted.ladder.span
-    :tubes(_) => every tube in counted.tubes {
-      if tube.dead_time is some(length) {
-        tube.silences.events * intervals * length < counted.events * counted.ladder.span
-      }
-    }
-  }
-}
-
-pub fn Detector.dead_time(self, counted: Run) -> DeadTime {
-  claim if succeeds { @can_count(counted) }
-  claim if succeeds and self is :whole(length) { identical(result.mean, F64(length)) }
-
-  match self {
-    :whole(length) => {
-      // This is in whole numbers, since the rate is rounded and could let a tie through.
-      if i128(length) * (counted.events - 1) >= counted.ladder.span { fail TooSlow.detector }
-      DeadTime.at_rate(length, counted.rate()) else fail TooSlow.detector
-    }
-    :tubes(_) => DeadTime.of_tubes(counted) catch e { fail TooSlow.tube(e.number) }
-  }
 }
 
 // Whether the detector, or one of its named tubes, counted twice in under half its dead time.

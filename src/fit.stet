@@ -78,10 +78,10 @@ pub fn select(points: [Point], range: Range, dead_time: Time) -> List<Sample> {
 
 // A tube's dead time only hides pairs of its own counts. Those from two tubes are all seen.
 fn shape<T: Elementary>(alpha: T, width: Width, dead_time: DeadTime) -> T {
-  between_tubes = 1.0 - dead_time.pairs.sum(pairs => pairs.weight)
+  between_tubes = 1.0 - dead_time.parts.sum(part => part.weight)
   var total = between_tubes * shape_beyond(alpha, width, 0)
-  for pairs in dead_time.pairs {
-    total += pairs.weight * shape_beyond(alpha, width, pairs.dead_time)
+  for part in dead_time.parts {
+    total += part.weight * shape_beyond(alpha, width, part.length)
   }
 
   total

@@ -1,4 +1,4 @@
-import ./assembly { Assembly, dead_for, multiplying, record, record_tubes }
+import ./assembly { Assembly, dead_for, multiplying, of_tubes, of_whole, record, record_tubes }
 
 const never_dead = dead_for(0)
 
@@ -18,7 +18,7 @@ fn exact_curve(excess: fn(Width) -> F64) -> List<Sample> {
 
 fn samples_of(arrivals: [Int], dead_time: Time, range: Range) -> List<Sample> {
   run = record(arrivals, dead_time, range.from)
-  detector = DeadTime.at_rate(dead_time, run.rate()) else panic("it counted them")
+  detector = of_whole(dead_time, run) catch _ { panic("it counted them") }
   select(curve.points(run.ladder, detector), range, dead_time)
 }
 
@@ -336,7 +336,7 @@ test "with tubes, only the pairs within one tube are hidden, by its own dead tim
     1.5 * (within + (1.0 - a - b - c) * seen_pairs(alpha, width, 0))
   })
 
-  found = fit(samples, DeadTime.of_tubes(run))
+  found = fit(samples, of_tubes(run))
   expect found.decay_constant.value.is_near(alpha, 1e-7 * alpha)
   expect found.amplitude.value.is_near(1.5, 1e-7)
   expect found.dead_time.mean.is_near(500.0 * a + 8000.0 * b + 3000.0 * c, 1e-9)
@@ -347,7 +347,7 @@ test "with 15 unequal tubes, the uncertainty matches the scatter about the true 
   dead_times = List.filled_by(15, number => Time(20_000 + 2000 * number))
   fits = List.filled_by(100, seed => {
     run = record_tubes(multiplying.arrivals(10.0, seed), dead_times, 100_000)
-    detector = DeadTime.of_tubes(run)
+    detector = of_tubes(run)
     range = Range { from: 100_000, to: 40_000_000 }
     fit(select(curve.points(run.ladder, detector), range, detector.longest), detector)
   })

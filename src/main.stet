@@ -11,6 +11,7 @@ import system
 import ./acquisition { EventBuffer }
 import ./counting
 import ./curve
+import ./dead_time { DeadTime }
 import ./detector { Detector }
 import ./fit { Fit, Range }
 import ./options { Options }
@@ -53,7 +54,10 @@ fn analyze(run: Run, detector: Detector, range: Range) -> u8 {
   proved require run.is_consistent()
 
   // What's printed is right for this run.
-  claim before report.summary(shown, _) { identical(shown, run) and detector.can_count(run) }
+  claim before report.summary(shown, _) {
+    identical(shown, run) and promises.can_count(detector, run)
+  }
+
   claim before report.estimates(shown) { promises.may_be_quoted(shown, run) }
   claim before report.reason(refusal) { promises.is_right_reason(refusal, run) }
   claim before report.curve_table(points, fitted) { promises.is_right_table(points, fitted) }
@@ -75,7 +79,7 @@ fn analyze(run: Run, detector: Detector, range: Range) -> u8 {
   claim before verdict.accepted_fit(judged, _, _) { identical(judged, run) }
   claim before fit.fit(samples, dead_time) { promises.is_the_selection(samples, dead_time) }
 
-  dead_time = detector.dead_time(run) catch e { return io.report(2, "feynman: {e}") }
+  dead_time = DeadTime(detector, run) catch e { return io.report(2, "feynman: {e}") }
   points = curve.points(run.ladder, dead_time)
   samples = fit.select(points, range, dead_time.longest)
   summary = report.summary(run, dead_time)

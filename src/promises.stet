@@ -13,6 +13,20 @@ import ./silence { has_pause, is_longest }
 import ./stretch { Stretch }
 import ./verdict { Refusal }
 
+// Nothing is printed unless each dead time is below the mean time between events. That's 1 / R for
+// a whole detector, and 1 / (s R) for a tube.
+pub spec fn can_count(detector: Detector, run: Run) -> Bool {
+  intervals = run.events - 1
+  match detector {
+    :whole(length) => length * intervals < run.ladder.span
+    :tubes(_) => every tube in run.tubes {
+      if tube.dead_time is some(length) {
+        tube.silences.events * intervals * length < run.events * run.ladder.span
+      }
+    }
+  }
+}
+
 // A decay constant is only printed if the run has no pause and no named tube that falls silent, and
 // the fit passed its own checks and is within the four limits below.
 pub spec fn may_be_quoted(shown: Fit, run: Run) -> Bool {
@@ -95,16 +109,10 @@ pub spec fn analyzes_as_asked(run: Run, detector: Detector, range: Range) -> Boo
     }
 }
 
-// The correction is for the user's dead time at the run's own count rate, or for its own tubes.
+// The correction is for the user's detector, in this run.
 pub spec fn is_own_dead_time(given: DeadTime, detector: Detector, run: Run) -> Bool {
-  if detector is :whole(length) {
-    given.longest == length
-      and DeadTime.at_rate(length, run.rate()) is some(at_own_rate)
-      and identical(given, at_own_rate)
-  } else {
-    any DeadTime.of_tubes(counted) returned own {
-      identical(counted, run) and identical(given, own)
-    }
+  any DeadTime.new(kind, counted) returned own {
+    kind == detector and identical(counted, run) and identical(given, own)
   }
 }
 

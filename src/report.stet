@@ -1,7 +1,7 @@
 // Writes the results for a person to read.
 import unicode { Align }
 import ./curve { Point }
-import ./dead_time { DeadTime, lost_by_tube }
+import ./dead_time { DeadTime, Part }
 import ./fit { Estimate, Fit, NoFit }
 import ./run { Run }
 import ./silence { Pause }
@@ -12,22 +12,23 @@ pub fn summary(run: Run, dead_time: DeadTime) -> Text {
   span = exact_decimal(run.ladder.span, 9)
   "{run.events} events in {span} s, at {significant(run.rate(), 6)} per s\n"
     + "The detector was dead for {percent(dead_time.lost)} of the time\n"
-    + tube_lines(run)
+    + tube_lines(run.tubes, dead_time.parts)
 }
 
-fn tube_lines(run: Run) -> Text {
+fn tube_lines(tubes: [Tube], parts: [Part]) -> Text {
   var lines = ""
-  for number, tube in run.tubes {
+  for number, tube in tubes {
     if tube.dead_time is none and tube.events() == 0 { continue }
-    lines.add("Tube {number}: {tube.events()} events, {tube_details(tube, run)}\n")
+    part = parts.first_where(one => one.tube == number)
+    details = if part is some(named) { tube_details(tube, named) } else { "left out" }
+    lines.add("Tube {number}: {tube.events()} events, {details}\n")
   }
 
   lines
 }
 
-fn tube_details(tube: Tube, run: Run) -> Text {
-  length = tube.dead_time else return "left out"
-  dead = "dead for {percent(lost_by_tube(tube.events(), length, run))}"
+fn tube_details(tube: Tube, part: Part) -> Text {
+  dead = "dead for {percent(part.lost)}"
   shortest = tube.silences.shortest else return dead
   "{dead}, shortest interval {exact_decimal(shortest, 3)} us"
 }
