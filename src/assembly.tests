@@ -53,7 +53,7 @@ pub fn record(arrivals: [Int], dead_time: Time, base: Width) -> Run {
   var ladder = Ladder(base, times[times.size - 1]), silences = Silences()
   ladder.add(times)
   silences.add(times)
-  pause = silences.pause(ladder.span).map(silence => {
+  pause = silences.pause(0, ladder.span).map(silence => {
     Pause {
       silence,
       number: silence.after,

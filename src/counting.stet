@@ -88,7 +88,7 @@ pub fn count(
   }
 
   check_events(silences.events, ladder)
-  pause = silences.pause(bounds.span).map(silence => {
+  pause = silences.pause(0, bounds.span).map(silence => {
     search.place(buffer, detector, silence, reader.skipped + silence.after - 1, first, window_size)
   })
 

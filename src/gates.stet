@@ -1,5 +1,5 @@
-// Counts events in gates. Times are nanoseconds since the run's first event, and gate `i` of width
-// `w` is from `i * w` up to, but not including, `(i + 1) * w`.
+// Counts events in gates. Times are nanoseconds since the start of the stretch, and gate `i` of
+// width `w` is from `i * w` up to, but not including, `(i + 1) * w`.
 //
 // A long run has billions of narrow gates, and most are empty. So a list of gates holds only those
 // with events in them, and the work depends on the number of events alone.

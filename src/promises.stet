@@ -9,7 +9,6 @@ import ./fit { Fit, Range, Sample }
 import ./options { Options }
 import ./report
 import ./run { Run }
-import ./silence { has_pause, is_longest }
 import ./stretch { Stretch }
 import ./verdict { Refusal }
 
@@ -30,7 +29,7 @@ pub spec fn can_count(detector: Detector, run: Run) -> Bool {
 // A decay constant is only printed if the run has no pause and no named tube that falls silent, and
 // the fit passed its own checks and is within the four limits below.
 pub spec fn may_be_quoted(shown: Fit, run: Run) -> Bool {
-  not has_pause(run.ladder.times, run.ladder.span)
+  not run.has_pause()
     and not run.has_silent_tube()
     and is_the_fit(shown)
     and starts_early(shown)
@@ -61,11 +60,10 @@ pub spec fn is_precise(found: Fit) -> Bool { found.amplitude.value >= 10.0 * fou
 // A run with a pause is always refused for that, with its longest silence named. Otherwise it's
 // refused for the lowest named tube that falls silent, if there is one. Neither is given wrongly.
 pub spec fn is_right_reason(refusal: Refusal, run: Run) -> Bool {
-  is_paused = has_pause(run.ladder.times, run.ladder.span)
   match refusal {
-    :paused(named) => is_paused and is_longest(named.silence, run.ladder.times, run.ladder.span)
-    :silent(named) => not is_paused and run.is_first_silent(named)
-    else => not is_paused and not run.has_silent_tube()
+    :paused(named) => run.has_pause() and run.is_longest(named.silence)
+    :silent(named) => not run.has_pause() and run.is_first_silent(named)
+    else => not run.has_pause() and not run.has_silent_tube()
   }
 }
 

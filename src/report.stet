@@ -61,7 +61,7 @@ pub fn close_caution(close: CloseEvents) -> Text {
 pub fn reason(refusal: Refusal) -> Text {
   match refusal {
     :paused(pause) => pause_reason(pause)
-    :silent(tube) => "tube {tube.number} is silent for {exact_decimal(tube.silence, 9)} s"
+    :silent(tube) => "tube {tube.number} is silent for {exact_decimal(tube.silence.length, 9)} s"
     :no_fit(no_fit) => no_fit_reason(no_fit)
     :starts_late =>
       "the narrowest fitted width is more than twice 1 / alpha, " + "so start the range lower"

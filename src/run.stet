@@ -2,8 +2,8 @@
 import ./acquisition { Timestamp }
 import ./gates { Time }
 import ./ladder { Ladder }
-import ./silence { Pause, has_pause, is_longest, is_shortest }
-import ./tube { SilentTube, Tube, falls_silent, find_silent, is_longest_silence }
+import ./silence { Pause, Silence, has_pause, is_longest, is_shortest }
+import ./tube { SilentTube, Tube, find_silent, is_first_silent }
 
 pub data Run {
   start: Timestamp,
@@ -19,8 +19,14 @@ pub data Run {
 pub spec fn Run.is_consistent(self) -> Bool {
   @events == @ladder.times.size
     and (@shortest is some(length) and is_shortest(length, @ladder.times))
-    and (@pause is not none) == has_pause(@ladder.times, @ladder.span)
-    and if @pause is some(pause) { is_longest(pause.silence, @ladder.times, @ladder.span) }
+    and (@pause is not none) == @has_pause()
+    and if @pause is some(pause) { @is_longest(pause.silence) }
+}
+
+pub spec fn Run.has_pause(self) -> Bool { has_pause(@ladder.times, 0, @ladder.span) }
+
+pub spec fn Run.is_longest(self, silence: Silence) -> Bool {
+  is_longest(silence, @ladder.times, 0, @ladder.span)
 }
 
 // The measured count rate per second. There's one fewer interval than there are events.
@@ -33,19 +39,10 @@ pub fn Run.silent_tube(self) -> SilentTube? {
   find_silent(@tubes, @start, @ladder.span)
 }
 
-// Whether the tube is named, and falls silent in this run.
-spec fn Run.is_silent(self, tube: Tube) -> Bool {
-  tube.dead_time is not none and falls_silent(tube.silences.times, @start, @start + @ladder.span)
-}
-
 pub spec fn Run.has_silent_tube(self) -> Bool {
-  any tube in @tubes { @is_silent(tube) }
+  any tube in @tubes { tube.falls_silent(@start, @ladder.span) }
 }
 
-// Whether this is the lowest such tube, with its longest silence.
 pub spec fn Run.is_first_silent(self, found: SilentTube) -> Bool {
-  @tubes.get(found.number) is some(tube)
-    and @is_silent(tube)
-    and is_longest_silence(found.silence, tube.silences.times, @start, @start + @ladder.span)
-    and every lower in 0..found.number { not @is_silent(@tubes[lower]) }
+  is_first_silent(found, @tubes, @start, @ladder.span)
 }

@@ -1,5 +1,6 @@
-// Looks for a pause in a stretch. A silence is the time between two successive events, or between
-// an end of the stretch and the event that's nearest to it.
+// Keeps the longest and the shortest interval among a run's events, or among one tube's, and says
+// whether they have a pause. A silence is such an interval, or the time between an end of the
+// stretch and the event that's nearest to it.
 import ./gates { Time }
 
 pub data Silence {
@@ -16,25 +17,25 @@ pub data Pause {
   until: Time?,  // The next event's, or none if the run has ended.
 }
 
-// The length of the silence that has this many events before it.
-spec fn silence_after(events: Int, times: [Time], span: Int) -> Int {
-  (times.get(events) else span) - (times.get(events - 1) else 0)
+// The length of the silence that has this many events before it, in a span that begins at `start`.
+spec fn silence_after(events: Int, times: [Time], start: Int, span: Int) -> Int {
+  (times.get(events) else start + span) - (times.get(events - 1) else start)
 }
 
 // Whether some silence is more than 200 times the mean, which is the span over the number of events
 // less one.
-pub spec fn has_pause(times: [Time], span: Int) -> Bool {
+pub spec fn has_pause(times: [Time], start: Int, span: Int) -> Bool {
   any i in 0..=times.size {
-    silence_after(i, times, span) * (times.size - 1) > 200 * span
+    silence_after(i, times, start, span) * (times.size - 1) > 200 * span
   }
 }
 
 // Whether this is the longest silence, and the earliest of those that are as long.
-pub spec fn is_longest(silence: Silence, times: [Time], span: Int) -> Bool {
+pub spec fn is_longest(silence: Silence, times: [Time], start: Int, span: Int) -> Bool {
   silence.after <= times.size
-    and silence.length == silence_after(silence.after, times, span)
-    and (every i in 0..silence.after { silence_after(i, times, span) < silence.length })
-    and every i in 0..=times.size { silence_after(i, times, span) <= silence.length }
+    and silence.length == silence_after(silence.after, times, start, span)
+    and (every i in 0..silence.after { silence_after(i, times, start, span) < silence.length })
+    and every i in 0..=times.size { silence_after(i, times, start, span) <= silence.length }
 }
 
 // The same, of the silences between two events.
@@ -99,23 +100,17 @@ pub fn Silences.add_event(edit self, time: Time) {
   @latest = time
 }
 
+// A silence of more than this many times the mean is too long to be chance.
 const max_means = 200
 
-// Whether a silence is too long to be chance, among this many events in this span.
-pub fn is_too_long(length: Time, events: Size, span: Int) -> Bool {
-  i128(length) * (events - 1) > i128(span) * max_means
-}
-
-// Returns the longest silence in a span that begins at 0, if it's a pause.
-pub fn Silences.pause(self, span: Time) -> Silence? {
-  claim (result is not none) == has_pause(@times, span)
-  claim if result is some(pause) { is_longest(pause, @times, span) }
+// Returns the longest silence in a span that begins at `start`, if it's a pause.
+pub fn Silences.pause(self, start: Time, span: Time) -> Silence? {
+  claim (result is not none) == has_pause(@times, start, span)
+  claim if result is some(pause) { is_longest(pause, @times, start, span) }
 
   var longest = try @longest
-  if @first >= longest.length { longest = Silence { length: @first, after: 0 } }
-  if span - @latest > longest.length {
-    longest = Silence { length: span - @latest, after: @events }
-  }
-
-  if is_too_long(longest.length, @events, span) { longest } else { none }
+  (leading, trailing) = (@first - start, span - (@latest - start))
+  if leading >= longest.length { longest = Silence { length: leading, after: 0 } }
+  if trailing > longest.length { longest = Silence { length: trailing, after: @events } }
+  if i128(longest.length) * (@events - 1) > i128(span) * max_means { longest } else { none }
 }

@@ -3,7 +3,7 @@ fn pause_among(lengths: [Int], batch_size: Size) -> Silence? {
   var times: List<Time> = [0], silences = Silences()
   for length in lengths { times.push(times[times.size - 1] + length) }
   for batch in times.chunks(batch_size) { silences.add(batch) }
-  silences.pause(silences.latest)
+  silences.pause(0, silences.latest)
 }
 
 type Place = Int where 0 <= it < 700
@@ -35,5 +35,5 @@ test "the silences at a stretch's ends count too, and the earliest of equal ones
     each((9, 8, 8, 0), (9, 9, 9, 0), (8, 9, 9, 500), (8, 8, 9, 1000))
   var silences = Silences()
   silences.add(List.filled(500, Time(leading)) + List.filled(500, Time(leading + middle)))
-  expect silences.pause(leading + middle + trailing) == Silence { length: 9, after }
+  expect silences.pause(0, leading + middle + trailing) == Silence { length: 9, after }
 }

@@ -1,7 +1,9 @@
 // What's kept of one tube's own events.
 import ./acquisition { Timestamp }
 import ./gates { Time }
-import ./silence { Silences, has_close_events, is_shortest, is_too_close, is_too_long }
+import ./silence {
+  Silence, Silences, has_close_events, has_pause, is_longest, is_shortest, is_too_close,
+}
 
 pub type Tube {
   pub readonly dead_time: Time?,  // It has none if it's left out.
@@ -23,57 +25,34 @@ pub spec fn Tube.is_too_quick(self) -> Bool {
   @dead_time is some(length) and has_close_events(@silences.times, length)
 }
 
-pub data SilentTube { number: Size, silence: Time }
-
-// A tube's silences are the times between successive items of this list.
-spec fn bounded(times: [Time], start: Int, end: Int) -> [Int] { [start] + times + [end] }
-
-// Whether some silence of a tube, times its number of events less one, is more than 200 times the
-// span of a run from `start` to `end`.
-pub spec fn falls_silent(times: [Time], start: Int, end: Int) -> Bool {
-  edges = bounded(times, start, end)
-  any i in 1..edges.size {
-    (edges[i] - edges[i - 1]) * (times.size - 1) > 200 * (end - start)
-  }
+// Whether the tube is named, and its own events have a pause in a span that begins at `start`.
+pub spec fn Tube.falls_silent(self, start: Int, span: Int) -> Bool {
+  @dead_time is not none and has_pause(@silences.times, start, span)
 }
 
-pub spec fn is_longest_silence(length: Int, times: [Time], start: Int, end: Int) -> Bool {
-  edges = bounded(times, start, end)
-  (any i in 1..edges.size { edges[i] - edges[i - 1] == length })
-    and every i in 1..edges.size { edges[i] - edges[i - 1] <= length }
+pub data SilentTube { number: Size, silence: Silence }
+
+// Whether this is the lowest tube that falls silent, with its longest silence.
+pub spec fn is_first_silent(found: SilentTube, tubes: [Tube], start: Int, span: Int) -> Bool {
+  tubes.get(found.number) is some(tube)
+    and tube.falls_silent(start, span)
+    and is_longest(found.silence, tube.silences.times, start, span)
+    and every lower in 0..found.number { not tubes[lower].falls_silent(start, span) }
 }
 
-// Returns the lowest named tube that falls silent, in a span that begins at `start`.
 pub fn find_silent(tubes: [Tube], start: Timestamp, span: Time) -> SilentTube? {
-  claim every number, tube in tubes {
-    if tube.dead_time is not none and falls_silent(tube.silences.times, start, start + span) {
-      result is some(found) and found.number <= number
-    }
-  }
-
   claim if result is some(found) {
-    tubes.get(found.number) is some(tube)
-      and tube.dead_time is not none
-      and falls_silent(tube.silences.times, start, start + span)
-      and is_longest_silence(found.silence, tube.silences.times, start, start + span)
+    is_first_silent(found, tubes, start, span)
+  } else {
+    every tube in tubes { not tube.falls_silent(start, span) }
   }
 
   for number, tube in tubes {
     if tube.dead_time is none { continue }
-    silence = tube.longest_silence(start, span)
-    if is_too_long(silence, tube.events(), span) { return SilentTube { number, silence } }
+    if tube.silences.pause(start, span) is some(silence) { return SilentTube { number, silence } }
   }
 
   none
-}
-
-// The times before its first event and after its last are silences too.
-fn Tube.longest_silence(self, start: Timestamp, span: Time) -> Time {
-  claim is_longest_silence(result, @silences.times, start, start + span)
-
-  if @events() == 0 { return span }
-  at_ends = max(@silences.first - start, span - (@silences.latest - start))
-  if @silences.longest is some(between) { max(between.length, at_ends) } else { at_ends }
 }
 
 // The shortest interval between a detector's events, or a tube's own, if it's too short.

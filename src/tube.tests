@@ -11,8 +11,10 @@ test "a tube that's silent for the whole span is refused from 202 events on" {
     expect find_silent([tube_with(0, List.filled(events, time))], 0, end) is none
   }
 
-  expect find_silent([tube_with(0, List.filled(202, time))], 0, end)
-    == SilentTube { number: 0, silence: end }
+  expect find_silent([tube_with(0, List.filled(202, time))], 0, end) == SilentTube {
+    number: 0,
+    silence: Silence { length: end, after: if time == 0 { 202 } else { 0 } },
+  }
 }
 
 test "the lowest named tube is given, and not the one that's silent for longest" {
@@ -23,5 +25,6 @@ test "the lowest named tube is given, and not the one that's silent for longest"
     tube_with(0, List.filled(1000, 0)),
   ]
 
-  expect find_silent(tubes, 0, 999) == SilentTube { number: 2, silence: 500 }
+  expect find_silent(tubes, 0, 999)
+    == SilentTube { number: 2, silence: Silence { length: 500, after: 1000 } }
 }
