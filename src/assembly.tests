@@ -62,7 +62,7 @@ pub fn record(arrivals: [Int], dead_time: Time, base: Width) -> Run {
     }
   })
 
-  Run { start: arrivals[0], events: times.size, ladder, pause, shortest: silences.shortest }
+  Run { start: arrivals[0], ladder, silences, pause }
 }
 
 // Returns the run that tubes with these dead times would record, if each neutron reaches any one.

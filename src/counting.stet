@@ -30,7 +30,7 @@ pub fn count(
   window_size: WindowSize = 8192,
 ) -> Run {
   claim if succeeds {
-    result.is_consistent() and are_tubes_of(result.tubes, detector, result.events)
+    result.is_consistent() and are_tubes_of(result.tubes, detector, result.events())
   }
 
   claim if succeeds {
@@ -92,14 +92,7 @@ pub fn count(
     search.place(buffer, detector, silence, reader.skipped + silence.after - 1, first, window_size)
   })
 
-  Run {
-    start: bounds.start,
-    events: silences.events,
-    ladder,
-    pause,
-    shortest: silences.shortest,
-    tubes: reader.tubes,
-  }
+  Run { start: bounds.start, ladder, silences, pause, tubes: reader.tubes }
 }
 
 // Takes the run's first and last timestamps, which are 0 if it has none.
@@ -186,7 +179,7 @@ spec fn has_too_few(stretch: Stretch, timestamps: [Timestamp]) -> Bool {
 
 // Whether there's a count rate, and a mean count to divide the widest gates' variance by.
 spec fn has_enough(run: Run) -> Bool {
-  run.events >= 2 and run.ladder.tallies.last() is some(widest) and widest.events > 0
+  run.events() >= 2 and run.ladder.tallies.last() is some(widest) and widest.events > 0
 }
 
 // No gate is wider than the whole run, however late the stop is. Up to that, none is missing.

@@ -8,7 +8,7 @@ const whole = Detector.whole(0)
 test "gates start at the first event, whatever the window's size" {
   buffer = EventBuffer.open(grants.readable("testdata/small.run"))
   run = count(buffer, whole, 10, whole_file, each(1..12))
-  expect run.events == 10 and run.ladder.span == 55
+  expect run.events() == 10 and run.ladder.span == 55
   expect run.ladder.tallies.map(tally => (tally.events, tally.squares)) == [(8, 18), (6, 26)]
 }
 
@@ -34,7 +34,7 @@ test "disorder that C overlooks still stops the count, inside a window or betwee
       1,
       stretch,
       window_size,
-    ).events
+    ).events()
   }) fails tasks.StopReport { reason: :panic, .. }
 }
 
@@ -83,7 +83,7 @@ test "every stretch has the events and the gates of a plain model" {
       }
 
       run = count_file("small.run", base, start, stop, window_size)
-      expect run.events == own.size and run.ladder.span == stop - start
+      expect run.events() == own.size and run.ladder.span == stop - start
       expect run.ladder.tallies.map(tally => (tally.width, tally.events, tally.squares)) == rows
     }
   }
@@ -98,9 +98,9 @@ test "a stretch without two gates is refused for that, ahead of its events" {
 
 test "a stretch may reach past the clock's last tick" {
   latest = Int.max_value()
-  expect count_file("small.run", 1, 10, latest).events == 8
+  expect count_file("small.run", 1, 10, latest).events() == 8
   expect count_file("small.run", 1, latest - 2, latest) fails :too_few_events
-  expect count_file("longest.run", 1, latest - 2, none).events == 2
+  expect count_file("longest.run", 1, latest - 2, none).events() == 2
 }
 
 test "no gate is wider than the whole run, however late the stop is" {
@@ -132,12 +132,8 @@ Pulser is Acquisition {
 test "a run of 16 MB is counted in 2 MB, so no copy of it is kept" {
   events = tasks.isolated(limits: tasks.Limits { memory: 2 << 20 }, () => {
     with Acquisition = Pulser { events: 2_000_000 } {
-      count(
-        EventBuffer.open(grants.readable("testdata/empty.run")),
-        whole,
-        1_000_000,
-        whole_file,
-      ).events
+      count(EventBuffer.open(grants.readable("testdata/empty.run")), whole, 1_000_000, whole_file)
+        .events()
     }
   })
 

@@ -27,7 +27,7 @@ fn count_events(events: [Event], list: Str, stretch: Stretch, window_size: Windo
 
 test "the run is from the named tubes' first event to their last, whatever the window's size" {
   run = count_file("tubes-small.run", 250, "0-2:0", each(1..16))
-  expect run.events == 11 and run.ladder.span == 2000
+  expect run.events() == 11 and run.ladder.span == 2000
   expect run.tubes[..3].map(tube => (tube.events(), tube.silences.shortest else -1))
     == [(5, 420), (5, 200), (1, -1)]
   expect run.tubes[9].events() == 3 and run.tubes[9].dead_time is none
@@ -35,7 +35,7 @@ test "the run is from the named tubes' first event to their last, whatever the w
 
 test "tubes and timestamps may reach the ends of their ranges" {
   run = count_file("tubes-high.run", 1, "128-255:0")
-  expect run.events == 3 and run.ladder.span == (1 << 56) - 1
+  expect run.events() == 3 and run.ladder.span == (1 << 56) - 1
 }
 
 test "a run needs two gates of the named tubes' events, whatever else is in the file" {
@@ -53,7 +53,7 @@ test "its disorder stops the count even if C overlooks it, inside a window or be
   window_size = each(1..=7)
   EventBuffer.find_disorder.answer_next(none)
   expect tasks.isolated(
-    () => count_file("tubes-order.run", 1, "0-1:0", window_size).events
+    () => count_file("tubes-order.run", 1, "0-1:0", window_size).events()
   ) fails tasks.StopReport { reason: :panic, .. }
 }
 
@@ -73,7 +73,7 @@ test "any file gives the run of a plain model" (drawn: List<(u8, u8)>, size: Few
   run = count_events(pairs.map(((tube, time)) => event(tube, time)), "0:0,2:0", whole_file, size)
 
   plain = assembly.record(pairs.filter(pair => pair.0 % 2 == 0).map(pair => pair.1), 0, 1)
-  expect run.events == plain.events and run.ladder.span == plain.ladder.span
+  expect run.events() == plain.events() and run.ladder.span == plain.ladder.span
   expect run.ladder.tallies.map(tally => tally.segments())
     == plain.ladder.tallies.map(tally => tally.segments())
 
@@ -121,7 +121,7 @@ test "any stretch has just its own events" (
   }
 
   run = count_events(events, "0:0,2:0", stretch, size)
-  expect run.events == times.size and run.ladder.span == to - from
+  expect run.events() == times.size and run.ladder.span == to - from
   expect run.ladder.tallies.map(tally => tally.segments())
     == plain.tallies.map(tally => tally.segments())
 
@@ -136,7 +136,7 @@ test "any stretch has just its own events" (
 test "a stretch of tubes may reach past the clock's last tick" {
   events = [event(0, 5), event(0, 7), event(0, (1 << 56) - 1)]
   run = count_events(events, "0:0", Stretch { start: 1, stop: Int.max_value() }, 2)
-  expect run.events == 2 and run.silent_tube() is none
+  expect run.events() == 2 and run.silent_tube() is none
 }
 
 // Stands in for a file that's too long to keep in testdata/, whose tubes take turns.
@@ -161,7 +161,7 @@ Turns is Acquisition {
 test "a file of 16 MB is counted in 2 MB, so no copy of it is kept" {
   events = tasks.isolated(limits: tasks.Limits { memory: 2 << 20 }, () => {
     with Acquisition = Turns { events: 2_000_000 } {
-      count_file("empty.run", 1_000_000, "0-2:0").events
+      count_file("empty.run", 1_000_000, "0-2:0").events()
     }
   })
 

@@ -55,7 +55,7 @@ pub fn DeadTime.new(detector: Detector, run: Run) -> DeadTime {
   if detector is :whole(length) {
     // With one part, the sums below come to these. But they'd round differently, which the printed
     // curve shows when p is near 1.
-    part = Part(none, length, run.events, run)
+    part = Part(none, length, run.events(), run)
 
     // A variance in the rate is scaled by the fourth power of the live share, and the mean by its
     // first.
@@ -85,13 +85,13 @@ pub fn DeadTime.new(detector: Detector, run: Run) -> DeadTime {
 
 // Takes the part's own number of events. This is the one check for a dead time that's too long.
 fn Part.new(tube: Size?, length: Time, events: Size, run: Run) -> Part {
-  exact = lost_share(length, events, run.events, run.ladder.span) else fail TooSlow { tube }
+  exact = lost_share(length, events, run.events(), run.ladder.span) else fail TooSlow { tube }
   lost = if tube is none { run.rate() * seconds(length) } else { exact }
 
   // In a very long run, a share just under 1 can round up to it, and the correction would then
   // divide by 0.
   if not (lost < 1.0) { fail TooSlow { tube } }
-  Part { tube, length, share: F64(events) / F64(run.events), lost }
+  Part { tube, length, share: F64(events) / F64(run.events()), lost }
 }
 
 // Returns s R d for a part that has `own` of the run's events, or none if that's 1 or more. That's

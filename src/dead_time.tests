@@ -1,6 +1,7 @@
 import ./assembly { Assembly, at_period, multiplying, of_tubes, of_whole, record, record_tubes }
 import ./curve { Point }
 import ./ladder { Ladder }
+import ./silence { Silences }
 import ./tube { Tube }
 
 fn curve_of(arrivals: [Int], length: Time, base: Width) -> List<Point> {
@@ -76,15 +77,15 @@ test "the correction restores the curve of a perfect detector" {
 
 // Returns a run of this span whose tubes have these numbers of events and dead times.
 fn run_of(span: Time, given: [(Size, Time?)]) -> Run {
-  var tubes = List<Tube>(), events = 0
+  var tubes = List<Tube>(), silences = Silences()
   for (count, length) in given {
     var tube = Tube(length)
     for _ in 0..count { tube.add(0) }
     tubes.push(tube)
-    if length is not none { events += count }
+    if length is not none { silences.add(List.filled(count, Time(0))) }
   }
 
-  Run { start: 0, events, ladder: Ladder(1, span), pause: none, shortest: none, tubes }
+  Run { start: 0, ladder: Ladder(1, span), silences, pause: none, tubes }
 }
 
 test "one tube is corrected like a whole detector" {

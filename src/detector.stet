@@ -1,10 +1,7 @@
-// The two kinds of detector, and the steps of the analysis that differ between them.
+// The two kinds of detector, and which of a file's events make up the run for each.
 import grants
 import ./acquisition { Event, EventBuffer, Timestamp, serves, serves_tubes, time_of, tube_of }
 import ./gates { Time }
-import ./run { Run }
-import ./silence { has_close_events, is_shortest, is_too_close }
-import ./tube { CloseEvents, find_close, is_first_close }
 import ./tube_list { TubeList }
 
 pub type Detector = whole(dead_time: Time) | tubes(TubeList)
@@ -45,33 +42,4 @@ pub spec fn times_named(events: [Event], list: TubeList) -> [Timestamp] {
 // The timestamps of one tube's events.
 pub spec fn times_from(events: [Event], number: Int) -> [Timestamp] {
   events.filter(event => tube_of(event) == number).map(event => time_of(event))
-}
-
-// Whether the detector, or one of its named tubes, counted twice in under half its dead time.
-pub spec fn Detector.is_too_quick(self, counted: Run) -> Bool {
-  match self {
-    :whole(length) => has_close_events(counted.ladder.times, length)
-    :tubes(_) => any tube in counted.tubes { tube.is_too_quick() }
-  }
-}
-
-// Whether this is the shortest interval in the run, or else in the lowest such tube.
-pub spec fn Detector.is_closest(self, found: CloseEvents, counted: Run) -> Bool {
-  match self {
-    :whole(_) => found.tube is none and is_shortest(found.interval, counted.ladder.times)
-    :tubes(_) => is_first_close(found, counted.tubes)
-  }
-}
-
-pub fn Detector.close_events(self, counted: Run) -> CloseEvents? {
-  proved require if self is :whole(_) {
-    counted.shortest is some(interval) and is_shortest(interval, counted.ladder.times)
-  }
-
-  claim (result is not none) == @is_too_quick(counted)
-  claim if result is some(found) { @is_closest(found, counted) }
-
-  :whole(length) = self else return find_close(counted.tubes)
-  interval = try counted.shortest
-  if is_too_close(interval, length) { CloseEvents { tube: none, interval } } else { none }
 }

@@ -323,7 +323,7 @@ test "with tubes, only the pairs within one tube are hidden, by its own dead tim
 
   // These are README.md's s (1 - p), whose sum is A.
   live = run.tubes.map(tube => {
-    share = F64(tube.events()) / F64(run.events)
+    share = F64(tube.events()) / F64(run.events())
     share * (1.0 - share * run.rate() * F64(tube.dead_time else 0) * 1e-9)
   })
 

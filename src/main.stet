@@ -9,6 +9,7 @@ import grants
 import io
 import system
 import ./acquisition { EventBuffer }
+import ./close_events { CloseEvents }
 import ./counting
 import ./curve
 import ./dead_time { DeadTime }
@@ -18,7 +19,6 @@ import ./options { Options }
 import ./promises
 import ./report
 import ./run { Run }
-import ./tube { CloseEvents }
 import ./verdict
 
 // Only a small window of the run crosses over from C at a time, however long the run is.
@@ -61,7 +61,7 @@ fn analyze(run: Run, detector: Detector, range: Range) -> u8 {
   claim before report.estimates(shown) { promises.may_be_quoted(shown, run) }
   claim before report.reason(refusal) { promises.is_right_reason(refusal, run) }
   claim before report.curve_table(points, fitted) { promises.is_right_table(points, fitted) }
-  claim before report.close_caution(named) { detector.is_closest(named, run) }
+  claim before report.close_caution(named) { close_events.are_closest(named, run, detector) }
 
   // An exit code of 0 tells a script that there's a decay constant to quote.
   claim if succeeds { (result == 0) == (verdict.accepted_fit returned _) }
@@ -93,7 +93,7 @@ fn analyze(run: Run, detector: Detector, range: Range) -> u8 {
   prove promises.is_steady_at_widest(found, points)
   io.write_stdout("{summary}\n{report.estimates(found)}\n{report.curve_table(points, found)}")
   prove if detector is :whole(length) { identical(found.dead_time.mean, F64(length)) }
-  print_cautions(found, detector.close_events(run))
+  print_cautions(found, close_events.find(detector, run))
   0
 }
 

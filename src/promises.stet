@@ -1,6 +1,7 @@
 // What the program promises its user. main.stet claims these, and none of them is ever run. They
 // spell out their own numbers and share no test with the code, so that one slip can't change both.
 import ./acquisition { EventBuffer }
+import ./close_events
 import ./counting
 import ./curve { Point, Spread }
 import ./dead_time { DeadTime }
@@ -15,12 +16,12 @@ import ./verdict { Refusal }
 // Nothing is printed unless each dead time is below the mean time between events. That's 1 / R for
 // a whole detector, and 1 / (s R) for a tube.
 pub spec fn can_count(detector: Detector, run: Run) -> Bool {
-  intervals = run.events - 1
+  intervals = run.events() - 1
   match detector {
     :whole(length) => length * intervals < run.ladder.span
     :tubes(_) => every tube in run.tubes {
       if tube.dead_time is some(length) {
-        tube.silences.events * intervals * length < run.events * run.ladder.span
+        tube.silences.events * intervals * length < run.events() * run.ladder.span
       }
     }
   }
@@ -44,7 +45,7 @@ pub spec fn starts_early(found: Fit) -> Bool {
 }
 
 pub spec fn has_chains(found: Fit, run: Run) -> Bool {
-  F64(run.events) >= 150.0 * (1.0 + found.amplitude.value)
+  F64(run.events()) >= 150.0 * (1.0 + found.amplitude.value)
 }
 
 pub spec fn is_steady_at_widest(found: Fit, points: [Point]) -> Bool {
@@ -79,7 +80,7 @@ pub spec fn gave_right_cautions(detector: Detector, run: Run) -> Bool {
   report.estimates.calls.size == 1 and any report.estimates(shown) returned _ {
     mean = if detector is :whole(length) { F64(length) } else { shown.dead_time.mean }
     for_bias = if mean * shown.decay_constant.value <= 1e7 { 0 } else { 1 }
-    Log.line.calls.size == for_bias + if detector.is_too_quick(run) { 1 } else { 0 }
+    Log.line.calls.size == for_bias + if close_events.are_in(run, detector) { 1 } else { 0 }
   }
 }
 

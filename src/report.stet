@@ -1,16 +1,17 @@
 // Writes the results for a person to read.
 import unicode { Align }
+import ./close_events { CloseEvents }
 import ./curve { Point }
 import ./dead_time { DeadTime, Part }
 import ./fit { Estimate, Fit, NoFit }
 import ./run { Run }
 import ./silence { Pause }
-import ./tube { CloseEvents, Tube }
+import ./tube { Tube }
 import ./verdict { Refusal }
 
 pub fn summary(run: Run, dead_time: DeadTime) -> Text {
   span = exact_decimal(run.ladder.span, 9)
-  "{run.events} events in {span} s, at {significant(run.rate(), 6)} per s\n"
+  "{run.events()} events in {span} s, at {significant(run.rate(), 6)} per s\n"
     + "The detector was dead for {percent(dead_time.lost)} of the time\n"
     + tube_lines(run.tubes, dead_time.parts)
 }

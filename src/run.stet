@@ -1,24 +1,24 @@
 // What was counted in a stretch. The later stages take it for the whole run.
 import ./acquisition { Timestamp }
-import ./gates { Time }
+import ./gates
 import ./ladder { Ladder }
-import ./silence { Pause, Silence, has_pause, is_longest, is_shortest }
+import ./silence { Pause, Silence, Silences, has_pause, is_longest }
 import ./tube { SilentTube, Tube, find_silent, is_first_silent }
 
 pub data Run {
   start: Timestamp,
-  events: Size,
   ladder: Ladder,
+  silences: Silences,  // Of all its events, timed from the start.
   pause: Pause?,
-  shortest: Time?,         // Of the intervals between its events.
   tubes: List<Tube> = [],  // Indexed by number, or empty if the file doesn't have tubes.
 }
 
-// Whether the totals and the pause all come from the events in the ladder. There's a pause if those
+pub fn Run.events(self) -> Size { @silences.events }
+
+// Whether the silences and the pause come from the events in the ladder. There's a pause if those
 // have one, and only then.
 pub spec fn Run.is_consistent(self) -> Bool {
-  @events == @ladder.times.size
-    and (@shortest is some(length) and is_shortest(length, @ladder.times))
+  @silences.times == @ladder.times
     and (@pause is not none) == @has_pause()
     and if @pause is some(pause) { @is_longest(pause.silence) }
 }
@@ -30,7 +30,7 @@ pub spec fn Run.is_longest(self, silence: Silence) -> Bool {
 }
 
 // The measured count rate per second. There's one fewer interval than there are events.
-pub fn Run.rate(self) -> F64 { F64(@events - 1) / gates.seconds(@ladder.span) }
+pub fn Run.rate(self) -> F64 { F64(@events() - 1) / gates.seconds(@ladder.span) }
 
 // Returns the lowest named tube that falls silent.
 pub fn Run.silent_tube(self) -> SilentTube? {

@@ -46,14 +46,6 @@ spec fn is_longest_between(silence: Silence, times: [Time]) -> Bool {
     and every i in 1..times.size { times[i] - times[i - 1] <= silence.length }
 }
 
-// Whether two successive events are less than half this dead time apart.
-pub spec fn has_close_events(times: [Time], dead_time: Int) -> Bool {
-  any i in 1..times.size { 2 * (times[i] - times[i - 1]) < dead_time }
-}
-
-// Whether an interval is under half a dead time. A coarse clock alone can make one a little short.
-pub fn is_too_close(interval: Time, dead_time: Time) -> Bool { 2 * i128(interval) < dead_time }
-
 pub spec fn is_shortest(length: Int, times: [Time]) -> Bool {
   (any i in 1..times.size { times[i] - times[i - 1] == length })
     and every i in 1..times.size { times[i] - times[i - 1] >= length }

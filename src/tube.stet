@@ -1,9 +1,7 @@
 // What's kept of one tube's own events.
 import ./acquisition { Timestamp }
 import ./gates { Time }
-import ./silence {
-  Silence, Silences, has_close_events, has_pause, is_longest, is_shortest, is_too_close,
-}
+import ./silence { Silence, Silences, has_pause, is_longest }
 
 pub type Tube {
   pub readonly dead_time: Time?,  // It has none if it's left out.
@@ -18,11 +16,6 @@ pub fn Tube.add(edit self, time: Timestamp) {
   claim @silences.times == old @silences.times + [time] and @dead_time == old @dead_time
 
   @silences.add_event(time)
-}
-
-// Whether the tube is named, and two of its own events are less than half its dead time apart.
-pub spec fn Tube.is_too_quick(self) -> Bool {
-  @dead_time is some(length) and has_close_events(@silences.times, length)
 }
 
 // Whether the tube is named, and its own events have a pause in a span that begins at `start`.
@@ -50,34 +43,6 @@ pub fn find_silent(tubes: [Tube], start: Timestamp, span: Time) -> SilentTube? {
   for number, tube in tubes {
     if tube.dead_time is none { continue }
     if tube.silences.pause(start, span) is some(silence) { return SilentTube { number, silence } }
-  }
-
-  none
-}
-
-// The shortest interval between a detector's events, or a tube's own, if it's too short.
-pub data CloseEvents { tube: Size?, interval: Time }
-
-// Whether this is the lowest tube that's too quick, with its shortest interval.
-pub spec fn is_first_close(found: CloseEvents, tubes: [Tube]) -> Bool {
-  found.tube is some(number)
-    and tubes.get(number) is some(tube)
-    and tube.is_too_quick()
-    and is_shortest(found.interval, tube.silences.times)
-    and every lower in 0..number { not tubes[lower].is_too_quick() }
-}
-
-pub fn find_close(tubes: [Tube]) -> CloseEvents? {
-  claim if result is some(found) {
-    is_first_close(found, tubes)
-  } else {
-    every tube in tubes { not tube.is_too_quick() }
-  }
-
-  for number, tube in tubes {
-    dead_time = tube.dead_time else continue
-    interval = tube.silences.shortest else continue
-    if is_too_close(interval, dead_time) { return CloseEvents { tube: number, interval } }
   }
 
   none

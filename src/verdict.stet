@@ -54,7 +54,7 @@ pub fn accepted_fit(run: Run, samples: [Sample], dead_time: DeadTime) -> Fit {
   if run.silent_tube() is some(tube) { fail Refusal.silent(tube) }
   found = fit.fit(samples, dead_time) catch e { fail Refusal.no_fit(e) }
   if not starts_early_enough(found) { fail Refusal.starts_late }
-  if not has_enough_chains(found, run.events) { fail Refusal.too_few_chains }
+  if not has_enough_chains(found, run.events()) { fail Refusal.too_few_chains }
   if not is_steady(samples[samples.size - 1].spread) { fail Refusal.unsteady }
   if not is_precise_enough(found.amplitude) { fail Refusal.imprecise }
   found
