@@ -2,6 +2,7 @@ import grants
 import sim
 import tasks
 import ./acquisition { Acquisition }
+import ./recording { Recording }
 
 const whole = Detector.whole(0)
 
@@ -110,28 +111,9 @@ test "no gate is wider than the whole run, however late the stop is" {
   expect count_file("small.run", 56, none, 1000) fails :too_short
 }
 
-// Stands in for a run that's too long to keep in testdata/, with an event every microsecond.
-type Pulser { events: Size }
-
-Pulser is Acquisition {
-  forward open, open_tubes, tube_window
-
-  fn size(self, _buffer: EventBuffer) -> Size { @events }
-  fn find_disorder(self, _buffer: EventBuffer) -> Size? { none }
-  fn window(
-    self,
-    _buffer: EventBuffer,
-    start: Size,
-    size: Size,
-    _earliest: Timestamp,
-  ) -> List<Timestamp> {
-    List.filled_by(size, at => Timestamp(1000 * (start + at)))
-  }
-}
-
 test "a run of 16 MB is counted in 2 MB, so no copy of it is kept" {
   events = tasks.isolated(limits: tasks.Limits { memory: 2 << 20 }, () => {
-    with Acquisition = Pulser { events: 2_000_000 } {
+    with Acquisition = Recording.turns(events: 2_000_000, tubes: 1) {
       count(EventBuffer.open(grants.readable("testdata/empty.run")), whole, 1_000_000, whole_file)
         .events()
     }

@@ -2,12 +2,12 @@
 import grants
 import sim
 import tasks
-import ./acquisition { Acquisition, Event, EventBuffer, Timestamp, WindowSize }
+import ./acquisition { Acquisition, Event, EventBuffer, WindowSize }
 import ./assembly
 import ./counting { Unusable, count }
 import ./gates { Width }
 import ./ladder { Ladder }
-import ./recording { TubeRecording, event }
+import ./recording { Recording, event }
 import ./run { Run }
 import ./silence { Silence }
 import ./stretch { Stretch, whole_file }
@@ -20,7 +20,7 @@ fn count_file(name: Str, base: Width, list: Str, window_size: WindowSize = 8192)
 
 fn count_events(events: [Event], list: Str, stretch: Stretch, window_size: WindowSize) -> Run {
   buffer = EventBuffer.open_tubes(grants.readable("testdata/empty.run"))
-  with Acquisition = TubeRecording { events } {
+  with Acquisition = Recording.listed(events) {
     count(buffer, :tubes(tube_list.parse(list)), 1, stretch, window_size)
   }
 }
@@ -139,28 +139,9 @@ test "a stretch of tubes may reach past the clock's last tick" {
   expect run.events() == 2 and run.silent_tube() is none
 }
 
-// Stands in for a file that's too long to keep in testdata/, whose tubes take turns.
-type Turns { events: Size }
-
-Turns is Acquisition {
-  forward open, open_tubes, window
-
-  fn size(self, _buffer: EventBuffer) -> Size { @events }
-  fn find_disorder(self, _buffer: EventBuffer) -> Size? { none }
-  fn tube_window(
-    self,
-    _buffer: EventBuffer,
-    start: Size,
-    size: Size,
-    _earliest: Timestamp,
-  ) -> List<Event> {
-    List.filled_by(size, at => event(u8((start + at) % 4), 1000 * (start + at)))
-  }
-}
-
 test "a file of 16 MB is counted in 2 MB, so no copy of it is kept" {
   events = tasks.isolated(limits: tasks.Limits { memory: 2 << 20 }, () => {
-    with Acquisition = Turns { events: 2_000_000 } {
+    with Acquisition = Recording.turns(events: 2_000_000, tubes: 4) {
       count_file("empty.run", 1_000_000, "0-2:0").events()
     }
   })

@@ -2,7 +2,7 @@ import random
 import system { FakeEnv, FakeLog, FakeStdout }
 import ./acquisition { Acquisition, Event, Timestamp }
 import ./assembly { multiplying }
-import ./recording { TubeRecording, event }
+import ./recording { Recording, event }
 
 with Env = FakeEnv.new(), Log = FakeLog.new(), Stdout, Console = FakeStdout.new()
 
@@ -66,7 +66,7 @@ test "a dead time that equals the mean time between events is refused" {
 }
 
 test "so is one of 2 us, for eleven events that are 2 us apart" {
-  with Acquisition = Recording { timestamps: List.filled_by(11, at => Timestamp(2000 * at)) } {
+  with Acquisition = Recording.of(List.filled_by(11, at => 2000 * at)) {
     expect feynman("testdata/empty.run --gate 4us --dead-time 2us {any_range}") == 2
   }
 }
@@ -75,7 +75,7 @@ test "any dead time is refused from the mean time between events up" (more: u8, 
   (intervals, mean) = (Int(more) + 2, Int(period) + 1)
   (length, code) = each((mean - 1, 1), (mean, 2), (mean + 1, 2))
   timestamps = List.filled_by(intervals + 1, at => Timestamp(mean * at))
-  with Acquisition = Recording { timestamps } {
+  with Acquisition = Recording.of(timestamps) {
     expect feynman("testdata/empty.run --gate {mean}ns --dead-time {length}ns {any_range}") == code
   }
 }
@@ -157,25 +157,6 @@ test "the earlier of two equal pauses is named, ahead of a range with too few wi
   expect Log.lines == [paused + "3296.439245001 s after event 160, at 2.095638327 s"]
 }
 
-// Serves these timestamps, whichever file is opened.
-type Recording { timestamps: List<Timestamp> }
-
-Recording is Acquisition {
-  forward open, open_tubes, tube_window
-
-  fn size(self, _buffer: EventBuffer) -> Size { @timestamps.size }
-  fn find_disorder(self, _buffer: EventBuffer) -> Size? { none }
-  fn window(
-    self,
-    _buffer: EventBuffer,
-    start: Size,
-    size: Size,
-    _earliest: Timestamp,
-  ) -> List<Timestamp> {
-    copy @timestamps[start..start + size]
-  }
-}
-
 test "a pause is found wherever it falls, and a nanosecond less isn't one" (clock: u32) {
   set_time_limit(120s)
 
@@ -197,7 +178,7 @@ test "a pause is found wherever it falls, and a nanosecond less isn't one" (cloc
     Timestamp(clock + 81_000 * at + if at < after { 0 } else { 16_399_000 + extra - 81_000 })
   })
 
-  with Acquisition = Recording { timestamps } { expect fit_between("empty.run", "1ms", "1s") == 1 }
+  with Acquisition = Recording.of(timestamps) { expect fit_between("empty.run", "1ms", "1s") == 1 }
   reason = if extra == 0 {
     "the fitting range has no significant excess variance"
   } else {
@@ -385,7 +366,7 @@ test "bad tubes are refused with the reason" {
 }
 
 test "two of a tube's events at the same time are an interval of 0" {
-  with Acquisition = TubeRecording { events: [event(200, 5), event(200, 5), event(200, 9)] } {
+  with Acquisition = Recording.listed([event(200, 5), event(200, 5), event(200, 9)]) {
     expect fit_tubes("empty.run", "200:0", "1ns", "1s") == 1
   }
 
@@ -405,7 +386,7 @@ test "a tube that's left out changes only its own line" (added: List<(u8, u32)>)
     .filter(pair => pair.0 != 0 and pair.0 != 3)
     .map(((tube, time)) => event(tube, 40 * Int(time)))
   events = (own + others).sorted_by(one => acquisition.time_of(one))
-  with Acquisition = TubeRecording { events } {
+  with Acquisition = Recording.listed(events) {
     expect fit_tubes("empty.run", "0:40ns,3:0.6us", "1000ns", "64000ns") == 0
   }
 
@@ -441,7 +422,7 @@ test "a tube's silence is found wherever it falls, and a nanosecond less is allo
   // The run's ends are the named tubes', and not this one's.
   left_out = [event(3, 0), event(3, clock + 9_000_000_000)]
   events = (steady + tripped + left_out).sorted_by(one => acquisition.time_of(one))
-  with Acquisition = TubeRecording { events } {
+  with Acquisition = Recording.listed(events) {
     expect fit_tubes("empty.run", "7:0,9:0", "1ms", "1ms") == 1
   }
 
@@ -554,12 +535,12 @@ test "a stop may be 200 mean silences past the run's end, and no more" {
   (has_tubes, extra) = (each(false, true), each(0, 1))
   stop = "--stop {1_000_000_000 + extra}ns"
   if has_tubes {
-    with Acquisition = TubeRecording { events } {
+    with Acquisition = Recording.listed(events) {
       expect fit_tubes_in("empty.run", "0:0", stop) == 1
     }
   } else {
     timestamps = events.map(one => acquisition.time_of(one))
-    with Acquisition = Recording { timestamps } { expect fit_stretch("empty.run", stop) == 1 }
+    with Acquisition = Recording.of(timestamps) { expect fit_stretch("empty.run", stop) == 1 }
   }
 
   reason = if extra == 0 {
@@ -585,7 +566,7 @@ fn thinned(arrivals: [Int], chance: fn(F64) -> F64) -> List<Timestamp> {
 
 // Analyzes these events with no dead time, and fits from 128 us.
 fn fit_recording(timestamps: [Timestamp], to: Str) -> u8 {
-  with Acquisition = Recording { timestamps } { fit_between("empty.run", "128us", to) }
+  with Acquisition = Recording.of(timestamps) { fit_between("empty.run", "128us", to) }
 }
 
 // Returns a word of the printed line that begins with this one, as a number.
@@ -712,7 +693,7 @@ test "any events under half their dead time apart get a caution, if they're in t
     // Tube 0 is left out.
     first = try events.first_where(one => acquisition.tube_of(one) != 0)
     list = "2:{dead_times[1]}ns,1:{dead_times[0]}ns"
-    with Acquisition = TubeRecording { events } {
+    with Acquisition = Recording.listed(events) {
       expect feynman("{options} --tubes {list} --start {start - acquisition.time_of(first)}ns") == 0
     }
 
@@ -724,7 +705,7 @@ test "any events under half their dead time apart get a caution, if they're in t
     }
   } else {
     timestamps = events.map(one => acquisition.time_of(one))
-    with Acquisition = Recording { timestamps } {
+    with Acquisition = Recording.of(timestamps) {
       expect feynman("{options} --dead-time {dead_times[0]}ns --start {start - timestamps[0]}ns")
         == 0
     }
