@@ -6,7 +6,18 @@ import ./recording { Recording, event }
 
 with Env = FakeEnv.new(), Log = FakeLog.new(), Stdout, Console = FakeStdout.new()
 
-const any_range = "--fit-from 1ns --fit-to 1s"
+pub const any_range = "--fit-from 1ns --fit-to 1s"
+
+pub data Outcome { exit_code: u8, stdout: Text, stderr: List<Text> }
+
+// Runs the program on a command line that begins with the name of a file in testdata/.
+pub fn run_command(line: Str) -> Outcome {
+  with Env = FakeEnv.new(), Log = FakeLog.new(), Stdout, Console = FakeStdout.new() {
+    Env.arguments = "testdata/{line}".words().map(word => Text(word))
+    exit_code = main()
+    Outcome { exit_code, stdout: Stdout.out.utf8_lossy(), stderr: Log.lines }
+  }
+}
 
 fn feynman(arguments: Str) -> u8 {
   Env.arguments = arguments.words().map(word => Text(word))
@@ -39,50 +50,6 @@ test "with dead time, the measured and the corrected excess each have their own 
         0.02      2       6    1.666667     7.206110      -         -
 
     """
-}
-
-table Refused     | arguments: Str                              | message: Str {
-  torn            | "torn.run --gate 1ns --dead-time 0"         | "whole number of 8-byte timestamps"
-  out_of_order    | "out-of-order.run --gate 1ns --dead-time 0" | "event 4 is earlier than"
-  wide_gate       | "small.run --gate 1us --dead-time 0"        | "doesn't span two gates"
-  zero_gate       | "small.run --gate 0s --dead-time 0"         | "must be at least 1ns"
-  negative_dead   | "small.run --gate 1ns --dead-time -1ns"     | "can't be negative"
-  always_dead     | "small.run --gate 1ns --dead-time 7ns"      | "mean time between events"
-  rounded_to_dead | "longest.run --gate 1ns --dead-time 3074457345618258602ns" | "mean time between events"
-  paused_wide     | "over.run --gate 2s --dead-time 0"          | "doesn't span two gates"
-  paused_dead     | "over.run --gate 1us --dead-time 6ms"       | "mean time between events"
-}
-
-test "bad input is refused with the reason" {
-  refused = each(Refused.all)
-  expect feynman("testdata/{refused.arguments} {any_range}") == 2 and Stdout.out.is_empty()
-  expect Log.lines.any(line => line.contains(refused.message))
-}
-
-test "a dead time that equals the mean time between events is refused" {
-  options = "--gate 4096ns --dead-time 2048ns --fit-from 4096ns --fit-to 16384ns"
-  expect feynman("testdata/pulser.run {options}") == 2 and Stdout.out.is_empty()
-  expect Log.lines == ["feynman: --dead-time must be less than the mean time between events"]
-}
-
-test "so is one of 2 us, for eleven events that are 2 us apart" {
-  with Acquisition = Recording.of(List.filled_by(11, at => 2000 * at)) {
-    expect feynman("testdata/empty.run --gate 4us --dead-time 2us {any_range}") == 2
-  }
-}
-
-test "any dead time is refused from the mean time between events up" (more: u8, period: u32) {
-  (intervals, mean) = (Int(more) + 2, Int(period) + 1)
-  (length, code) = each((mean - 1, 1), (mean, 2), (mean + 1, 2))
-  timestamps = List.filled_by(intervals + 1, at => Timestamp(mean * at))
-  with Acquisition = Recording.of(timestamps) {
-    expect feynman("testdata/empty.run --gate {mean}ns --dead-time {length}ns {any_range}") == code
-  }
-}
-
-test "a fitting range can't be backward" {
-  expect feynman("testdata/small.run --gate 1ns --dead-time 0 --fit-from 2us --fit-to 1us") == 2
-  expect Log.lines.any(line => line.contains("--fit-from is above --fit-to"))
 }
 
 const expected = embed "../testdata/expected/"
@@ -344,27 +311,6 @@ test "a pause is numbered among all the file's events" {
   expect Log.lines == [paused + "1097.376599077 s after event 301, at 2.135028699 s"]
 }
 
-table RefusedTubes    | arguments: Str                                   | message: Str {
-  neither             | "small.run"                                      | "--tubes or --dead-time is needed"
-  both                | "small.run --tubes 0:0 --dead-time 0"            | "--tubes and --dead-time can't both be given"
-  empty               | "small.run --tubes="                             | "--tubes has to be a list"
-  malformed           | "small.run --tubes 0:4"                          | "--tubes has to be a list"
-  backward            | "small.run --tubes 2-1:0"                        | "--tubes has a backward range"
-  too_high            | "small.run --tubes 0-256:0"                      | "--tubes has a number over 255"
-  repeated            | "small.run --tubes 0-2:100ns,2:100ns"            | "--tubes names tube 2 twice"
-  out_of_order        | "order.run --tubes 0-1:0"                        | "event 6 is earlier than the one before it"
-  no_events           | "small.run --tubes 5:0"                          | "doesn't span two gates"
-  always_dead         | "small.run --tubes 2:1s,1:440ns,0:439ns"         | "the dead time of tube 1 must be less"
-  dead_among_left_out | "outside.run --tubes 2:1s,1:440ns,0:439ns"       | "the dead time of tube 1 must be less"
-  rounded_to_dead     | "high.run --tubes 255:54043195528445951ns,128:0" | "the dead time of tube 255 must be less"
-}
-
-test "bad tubes are refused with the reason" {
-  refused = each(RefusedTubes.all)
-  expect feynman("testdata/tubes-{refused.arguments} --gate 250ns {any_range}") == 2
-  expect Stdout.out.is_empty() and Log.lines.any(line => line.contains(refused.message))
-}
-
 test "two of a tube's events at the same time are an interval of 0" {
   with Acquisition = Recording.listed([event(200, 5), event(200, 5), event(200, 9)]) {
     expect fit_tubes("empty.run", "200:0", "1ns", "1s") == 1
@@ -445,27 +391,6 @@ test "gates begin at the start, and an event at the stop is in the summary but i
   expect feynman("testdata/stretch-small.run {options} --start 200ns --stop 1200ns") == 1
   expect Stdout.out == expected_output("stretch-small.txt")
   expect Log.lines.any(line => line.contains("fewer than three usable"))
-}
-
-table RefusedStretch | arguments: Str                                      | message: Str {
-  negative_start     | "small.run --gate 1ns --start -1ns"                 | "--start"
-  negative_stop      | "small.run --gate 1ns --stop -1ns"                  | "--stop"
-  at_zero            | "small.run --gate 1ns --stop 0"                     | "--stop isn't after the start"
-  at_start           | "small.run --gate 250ns --start 700ns --stop 700ns" | "--stop isn't after the start"
-  backward           | "small.run --gate 1ns --start 2ns --stop 1ns"       | "--stop isn't after the start"
-  too_short          | "small.run --gate 50ns --start 801ns --stop 900ns"  | "doesn't span two gates"
-  past_the_end       | "small.run --gate 1ns --start 1s"                   | "doesn't span two gates"
-  no_events          | "small.run --gate 50ns --start 800ns --stop 900ns"  | "too few events"
-  one_event          | "small.run --gate 50ns --start 800ns --stop 1100ns" | "too few events"
-  none_in_gates      | "small.run --gate 30ns --start 500ns --stop 710ns"  | "too few events"
-  out_of_order       | "order.run --gate 250ns --stop 1000ns"              | "event 12 is earlier than the one before it"
-  always_dead        | "small.run --gate 1ns --start 700ns --stop 720ns"   | "mean time between events"
-}
-
-test "a bad stretch is refused with the reason" {
-  refused = each(RefusedStretch.all)
-  expect feynman("testdata/stretch-{refused.arguments} --dead-time 10ns {any_range}") == 2
-  expect Stdout.out.is_empty() and Log.lines.any(line => line.contains(refused.message))
 }
 
 test "a pause in a stretch is placed in the whole run" {
