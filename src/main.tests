@@ -1,7 +1,6 @@
 import random
 import system { FakeEnv, FakeLog, FakeStdout }
 import ./acquisition { Acquisition, Event, Timestamp }
-import ./assembly { multiplying }
 import ./recording { Recording, event }
 
 with Env = FakeEnv.new(), Log = FakeLog.new(), Stdout, Console = FakeStdout.new()
@@ -59,50 +58,30 @@ fn expected_output(name: Str) -> Text {
   bytes.utf8_lossy()
 }
 
+pub const too_few_widths = "the fitting range has fewer than three usable gate widths"
+pub const unsteady = "the count rate isn't steady, so take a shorter stretch or end the range lower"
+
+// The outcome of a fit, given a file in testdata/expected/ and the words of each caution.
+pub fn fitted(name: Str, cautions: [Text] = []) -> Outcome {
+  stderr = cautions.map(words => "feynman: caution: {words}")
+  Outcome { exit_code: 0, stdout: expected_output(name), stderr }
+}
+
+pub fn no_fit(name: Str, reason: Str) -> Outcome {
+  stderr: List<Text> = ["feynman: no decay constant: {reason}"]
+  Outcome { exit_code: 1, stdout: expected_output(name), stderr }
+}
+
+// Whether there's no decay constant for this reason, whatever the curve.
+pub fn Outcome.is_no_fit(self, reason: Str) -> Bool {
+  @exit_code == 1
+    and @stderr == ["feynman: no decay constant: {reason}"]
+    and not @stdout.contains("alpha")
+}
+
 // Analyzes a run with no dead time, and fits from its base gate.
 fn fit_between(run: Str, from: Str, to: Str) -> u8 {
   feynman("testdata/{run} --gate {from} --dead-time 0 --fit-from {from} --fit-to {to}")
-}
-
-test "a quiet run's narrow gates keep their rows, but aren't fitted" {
-  expect fit_between("sparse.run", "10ns", "100us") == 0
-  expect Stdout.out == expected_output("sparse-from-10ns.txt")
-}
-
-test "widths with too few pairs don't count toward the three that a fit needs" {
-  expect fit_between("sparse.run", "10ns", "6us") == 1
-  expect Stdout.out == expected_output("sparse-to-6us.txt")
-  expect Log.lines.any(line => line.contains("fewer than three usable gate widths"))
-}
-
-test "a width with exactly 50 pairs is fitted" {
-  expect fit_between("sparse.run", "1810ns", "100us") == 0
-  expect Stdout.out == expected_output("sparse-50-pairs.txt")
-}
-
-test "a width with 49 pairs isn't fitted" {
-  expect fit_between("sparse.run", "1710ns", "100us") == 0
-  expect Stdout.out == expected_output("sparse-49-pairs.txt")
-}
-
-test "a run with two decay times has no decay constant" {
-  expect fit_between("two.run", "1000ns", "8192us") == 1
-  expect Stdout.out == expected_output("two-to-8192us.txt")
-  expect Log.lines == [
-    "feynman: no decay constant: the fitted curve misses the point at 8192 us by 8.1 errors, "
-      + "so check the dead time and the fitting range",
-  ]
-}
-
-test "a miss of under five errors is allowed, and widths outside the range don't count" {
-  expect fit_between("two.run", "1000ns", "2048us") == 0
-  expect Stdout.out == expected_output("two-to-2048us.txt")
-}
-
-test "a range where the curve is flat has no decay constant" {
-  expect fit_between("sparse.run", "1ms", "10ms") == 1 and not Stdout.out.contains("alpha")
-  expect Log.lines
-    == ["feynman: no decay constant: the curve is too straight or too noisy in the fitting range"]
 }
 
 test "a silence of exactly 200 times the mean isn't a pause" {
@@ -153,74 +132,6 @@ test "a pause is found wherever it falls, and a nanosecond less isn't one" (cloc
   }
 
   expect Log.lines == ["feynman: no decay constant: " + reason]
-}
-
-test "a fit that starts at more than twice its 1 / alpha has no decay constant" {
-  expect fit_between("late.run", "9200ns", "400us") == 1
-  expect Stdout.out == expected_output("late-from-9200ns.txt")
-  expect Log.lines == [
-    "feynman: no decay constant: the narrowest fitted width is more than twice 1 / alpha, "
-      + "so start the range lower",
-  ]
-}
-
-test "a fit may start at just under twice its 1 / alpha" {
-  expect fit_between("late.run", "8200ns", "400us") == 0 and Log.lines.is_empty()
-  expect Stdout.out == expected_output("late-from-8200ns.txt")
-}
-
-test "it's the narrowest fitted width that counts, and not where the range starts" {
-  // The range starts at 1 ns, but the gates don't.
-  expect feynman("testdata/late.run --gate 9200ns --dead-time 0 --fit-from 1ns --fit-to 400us") == 1
-  expect Log.lines.any(line => line.contains("more than twice 1 / alpha"))
-}
-
-test "a run with too few chains has no decay constant" {
-  expect fit_between("few.run", "2000ns", "64000ns") == 1
-  expect Stdout.out == expected_output("few.txt")
-  expect Log.lines
-    == ["feynman: no decay constant: the run holds too few chains, so take a longer one"]
-}
-
-test "300 events are enough for a Y_infinity of just under 1, though the gates hold only 299" {
-  expect fit_between("enough.run", "2000ns", "64000ns") == 0 and Log.lines.is_empty()
-  expect Stdout.out == expected_output("enough.txt")
-}
-
-test "a late start is given ahead of too few chains" {
-  expect fit_between("few.run", "16us", "400us") == 1 and Log.lines.size == 1
-  expect Log.lines[0].contains("more than twice 1 / alpha")
-}
-
-const unsteady = "feynman: no decay constant: the count rate isn't steady, "
-  + "so take a shorter stretch or end the range lower"
-
-test "a run whose count rate falls has no decay constant" {
-  expect fit_between("fall.run", "2000ns", "128000ns") == 1 and Log.lines == [unsteady]
-  expect Stdout.out == expected_output("fall-to-128us.txt")
-}
-
-test "it has one from a range that ends before the fall shows" {
-  expect fit_between("fall.run", "2000ns", "64000ns") == 0 and Log.lines.is_empty()
-  expect Stdout.out == expected_output("fall-to-64us.txt")
-}
-
-const imprecise = "feynman: no decay constant: Y_infinity is less than ten times its error, "
-  + "so take a longer run or end the range higher"
-
-test "a range that ends too early to pin Y_infinity down has no decay constant" {
-  expect fit_between("early.run", "1000ns", "8000ns") == 1 and Log.lines == [imprecise]
-  expect Stdout.out == expected_output("early-to-8us.txt")
-}
-
-test "one more width is enough for it" {
-  expect fit_between("early.run", "1000ns", "16000ns") == 0 and Log.lines.is_empty()
-  expect Stdout.out == expected_output("early-to-16us.txt")
-}
-
-test "background counts don't make up for too few chains" {
-  expect fit_between("background.run", "1000ns", "128000ns") == 1 and Log.lines == [imprecise]
-  expect Stdout.out == expected_output("background.txt")
 }
 
 const caution = "feynman: caution: the dead time is over 1% of 1 / alpha, "
@@ -478,104 +389,6 @@ test "a stop may be 200 mean silences past the run's end, and no more" {
     and Log.lines == ["feynman: no decay constant: " + reason]
 }
 
-// Keeps each event with the chance that's given for its place in the run, from 0 up to 1.
-fn thinned(arrivals: [Int], chance: fn(F64) -> F64) -> List<Timestamp> {
-  var rng = random.new(1), kept = List<Timestamp>()
-  end = F64(arrivals[arrivals.size - 1] + 1)
-  for time in arrivals {
-    if rng.float() < chance(F64(time) / end) { kept.push(time) }
-  }
-
-  kept
-}
-
-// Analyzes these events with no dead time, and fits from 128 us.
-fn fit_recording(timestamps: [Timestamp], to: Str) -> u8 {
-  with Acquisition = Recording.of(timestamps) { fit_between("empty.run", "128us", to) }
-}
-
-// Returns a word of the printed line that begins with this one, as a number.
-fn printed_number(first_word: Str, position: Size) -> F64 {
-  output = Stdout.out.utf8_lossy()
-  line = output.lines().first_where(one => one.words().first() == first_word) else panic("no line")
-  line.words().get(position)?.to_float() else panic("it isn't a number")
-}
-
-type Change = step | ramp | dip
-
-test "however the count rate changes, it can't move a reported alpha by 2.5 errors" {
-  set_time_limit(120s)
-  arrivals = multiplying.arrivals(30.0, 1)
-  expect fit_recording(thinned(arrivals, _ => 1.0), "50ms") == 0
-  steady = printed_number("alpha", 2)
-  Stdout.out.clear()
-
-  (change, depth) = (each(Change.all), each(0.05, 0.1, 0.15, 0.2, 0.3, 0.6))
-  at = each(0.2, 0.5, 0.7)
-  timestamps = thinned(arrivals, place => {
-    share = match change {
-      :step => if place < at { 0.0 } else { 1.0 }
-      :ramp => max(at - place, 0.0) / at
-      :dip => if at < place < at + 0.25 { 1.0 } else { 0.0 }
-    }
-
-    1.0 - depth * share
-  })
-
-  if fit_recording(timestamps, "50ms") == 0 {
-    expect printed_number("alpha", 2).is_near(steady, 2.5 * printed_number("alpha", 4))
-  } else {
-    expect depth > 0.1
-  }
-}
-
-// Works out README.md's drift, by looking at every event for each part.
-fn plain_drift(timestamps: [Timestamp], width: Int) -> F64 {
-  gates = (timestamps[timestamps.size - 1] - timestamps[0]) / width
-  indexes = timestamps.map(time => (time - timestamps[0]) / width).filter(index => index < gates)
-  mean = F64(indexes.size) / F64(gates)
-  var sum = 0.0
-  for part in 0..8 {
-    (from, to) = (part * gates / 8, (part + 1) * gates / 8)
-    events = indexes.count(index => from <= index < to)
-    sum += F64(to - from) * (F64(events) / F64(to - from) - mean).powi(2)
-  }
-
-  sum / F64(indexes.size)
-}
-
-type Fifth = Int where 0 <= it < 5
-
-const ten_seconds = multiplying.arrivals(10.0, 1)
-
-test "a fit is refused just when the drift is over twice the widest width's error" (
-  losses: [u8; 5],
-  first: Fifth,
-) {
-  set_time_limit(120s)
-
-  // Each fifth of the run loses its own share of the events, and one loses a quarter more.
-  timestamps = thinned(ten_seconds, place => {
-    fifth = (5.0 * place).to_int() else panic("it's under 5")
-    1.0 - F64(losses[fifth]) / 1000.0 - if fifth == first { 0.25 } else { 0.0 }
-  })
-
-  widest = each(16_384, 32_768, 65_536)
-  code = fit_recording(timestamps, "{widest + 1000}us")
-
-  // The error is printed to six places.
-  excess = plain_drift(timestamps, 1000 * widest) - 2.0 * printed_number("{widest}", 5)
-  if code == 0 { expect excess <= 1e-6 }
-  if Log.lines == [unsteady] { expect excess > -1e-6 }
-}
-
-test "a range that ends at half of 1 / alpha never gives a Y_infinity that's four errors out" {
-  set_time_limit(120s)
-  timestamps = multiplying.arrivals(5.0, each(0..200)).map(time => Timestamp(time))
-  expect fit_recording(timestamps, "1100us") == 1
-    or printed_number("Y_infinity", 2).is_near(4.0, 4.0 * printed_number("Y_infinity", 4))
-}
-
 type Nanoseconds = Int where 0 <= it <= 20
 
 // Pairs of events 4 us apart on average, each pair at least 50 us after the last, on tubes 0 to 2.
@@ -657,13 +470,6 @@ test "with a start of 0, a left-out tube whose events are all after the run has 
   expect Log.lines.any(line => line.contains("fewer than three usable"))
 }
 
-test "a pulser has no significant excess, and each error is at least that of Poisson events" {
-  options = "--gate 32768ns --dead-time 0ns --fit-from 32768ns --fit-to 131072ns"
-  expect feynman("testdata/pulser-pairs.run {options} --stop 0.008388608s") == 1
-  expect Stdout.out == expected_output("pulser-pairs.txt")
-  expect Log.lines.any(line => line.contains("no significant excess"))
-}
-
 test "a stop far past the run's end is a pause, and brings no gate wider than the run" {
   options = "--gate 1000000ns --dead-time 0ns --fit-from 1000000ns --fit-to 4000000ns"
   expect feynman("testdata/pulser-pairs.run {options} --stop 0.05s") == 1
@@ -672,12 +478,6 @@ test "a stop far past the run's end is a pause, and brings no gate wider than th
     "feynman: no decay constant: --stop is past the run's end, "
       + "which leaves a pause of 0.041660544 s after event 256, at 0.008339456 s",
   ]
-}
-
-test "a curve that has levelled off by the base gate has no decay constant" {
-  expect fit_between("flat.run", "100000ns", "800000ns") == 1
-  expect Stdout.out == expected_output("flat.txt")
-  expect Log.lines.any(line => line.contains("too straight or too noisy"))
 }
 
 test "a stretch of tubes that starts inside a pause names all of it, and the event before it" {
