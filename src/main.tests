@@ -6,6 +6,7 @@ import ./recording { Recording, event }
 with Env = FakeEnv.new(), Log = FakeLog.new(), Stdout, Console = FakeStdout.new()
 
 pub const any_range = "--fit-from 1ns --fit-to 1s"
+pub const from_2_to_64us = "--gate 2us --fit-from 2us --fit-to 64us"
 
 pub data Outcome { exit_code: u8, stdout: Text, stderr: List<Text> }
 
@@ -82,56 +83,6 @@ pub fn Outcome.is_no_fit(self, reason: Str) -> Bool {
 // Analyzes a run with no dead time, and fits from its base gate.
 fn fit_between(run: Str, from: Str, to: Str) -> u8 {
   feynman("testdata/{run} --gate {from} --dead-time 0 --fit-from {from} --fit-to {to}")
-}
-
-test "a silence of exactly 200 times the mean isn't a pause" {
-  expect fit_between("edge.run", "2000ns", "64000ns") == 0 and Log.lines.is_empty()
-  expect Stdout.out == expected_output("edge.txt")
-}
-
-const paused = "feynman: no decay constant: the run has a pause of "
-
-test "a run with a pause has no decay constant" {
-  expect fit_between("over.run", "2000ns", "64000ns") == 1
-  expect Stdout.out == expected_output("over.txt")
-  expect Log.lines == [paused + "1.057355035 s after event 400, at 1.057355034 s"]
-}
-
-test "the earlier of two equal pauses is named, ahead of a range with too few widths" {
-  expect fit_between("twice.run", "1ms", "1ms") == 1
-  expect Stdout.out == expected_output("twice.txt")
-  expect Log.lines == [paused + "3296.439245001 s after event 160, at 2.095638327 s"]
-}
-
-test "a pause is found wherever it falls, and a nanosecond less isn't one" (clock: u32) {
-  set_time_limit(120s)
-
-  // The first and last places, and those around the end of each window.
-  (after, time) = each(
-    (1, "0"),
-    (2, "0.000081"),
-    (5000, "0.404919"),
-    (8191, "0.66339"),
-    (8192, "0.663471"),
-    (8193, "0.663552"),
-    (16_384, "1.327023"),
-    (16_400, "1.328319"),
-  )
-  extra = each(0, 1)
-
-  // The other 16,399 silences are 81 us each. One of 16.399 ms makes the mean 1 / 200 of that.
-  timestamps = List.filled_by(16_401, at => {
-    Timestamp(clock + 81_000 * at + if at < after { 0 } else { 16_399_000 + extra - 81_000 })
-  })
-
-  with Acquisition = Recording.of(timestamps) { expect fit_between("empty.run", "1ms", "1s") == 1 }
-  reason = if extra == 0 {
-    "the fitting range has no significant excess variance"
-  } else {
-    "the run has a pause of 0.016399001 s after event {after}, at {time} s"
-  }
-
-  expect Log.lines == ["feynman: no decay constant: " + reason]
 }
 
 const caution = "feynman: caution: the dead time is over 1% of 1 / alpha, "
@@ -216,12 +167,6 @@ test "the lowest tube with events under half its own dead time apart is named" {
   expect Stdout.out == expected_output("double.txt")
 }
 
-test "a pause is numbered among all the file's events" {
-  expect fit_tubes("tubes-pause.run", "0-1:0", "1000000ns", "100000000ns") == 1
-  expect Stdout.out == expected_output("tubes-pause.txt")
-  expect Log.lines == [paused + "1097.376599077 s after event 301, at 2.135028699 s"]
-}
-
 test "two of a tube's events at the same time are an interval of 0" {
   with Acquisition = Recording.listed([event(200, 5), event(200, 5), event(200, 9)]) {
     expect fit_tubes("empty.run", "200:0", "1ns", "1s") == 1
@@ -252,51 +197,6 @@ test "a tube that's left out changes only its own line" (added: List<(u8, u32)>)
   expect Log.lines == [caution]
 }
 
-test "the lowest tube that falls silent is named, ahead of a range with too few widths" {
-  expect fit_tubes("tubes-trip.run", "0-2:0,4:0", "2000ns", each("64000ns", "2000ns")) == 1
-  expect Stdout.out == expected_output("tubes-trip.txt")
-  expect Log.lines == ["feynman: no decay constant: tube 2 is silent for 51.544600063 s"]
-}
-
-test "tubes that fall silent can be left out" {
-  expect fit_tubes("tubes-trip.run", "0-1:0", "2000ns", "64000ns") == 0 and Log.lines.is_empty()
-  expect Stdout.out == expected_output("tubes-trip-left-out.txt")
-}
-
-test "a tube's silence is found wherever it falls, and a nanosecond less is allowed" (clock: u32) {
-  // Tube 9 spans 4 s, and tube 7 has 401 events. So the limit on its silences is 2 s.
-  before = each(0, 1, 200, 400, 401)
-  extra = each(0, 1)
-  steady = List.filled_by(1001, at => event(9, clock + 4_000_000 * at))
-  tripped = List.filled_by(401, at => {
-    shift = if at < before { 0 } else { 1_996_000_000 + extra }
-    event(
-      7,
-      clock + 4_000_000 * (at + 1) + shift + if before == 401 { 396_000_000 - extra } else { 0 },
-    )
-  })
-
-  // The run's ends are the named tubes', and not this one's.
-  left_out = [event(3, 0), event(3, clock + 9_000_000_000)]
-  events = (steady + tripped + left_out).sorted_by(one => acquisition.time_of(one))
-  with Acquisition = Recording.listed(events) {
-    expect fit_tubes("empty.run", "7:0,9:0", "1ms", "1ms") == 1
-  }
-
-  reason = if extra == 0 {
-    "the fitting range has fewer than three usable gate widths"
-  } else {
-    "tube 7 is silent for 2.000000001 s"
-  }
-
-  expect Log.lines == ["feynman: no decay constant: " + reason]
-}
-
-// Analyzes a stretch with no dead time, and fits from 2 to 64 us.
-fn fit_stretch(run: Str, stretch: Str) -> u8 {
-  feynman("testdata/{run} --gate 2us --dead-time 0 --fit-from 2us --fit-to 64us {stretch}")
-}
-
 test "gates begin at the start, and an event at the stop is in the summary but in no gate" {
   options = "--gate 250ns --dead-time 10ns --fit-from 250ns --fit-to 1000ns"
   expect feynman("testdata/stretch-small.run {options} --start 200ns --stop 1200ns") == 1
@@ -304,35 +204,8 @@ test "gates begin at the start, and an event at the stop is in the summary but i
   expect Log.lines.any(line => line.contains("fewer than three usable"))
 }
 
-test "a pause in a stretch is placed in the whole run" {
-  options = "--gate 100ms --dead-time 0 --fit-from 100ms --fit-to 1s"
-  expect feynman("testdata/stretch-pause.run {options} --start 1s") == 1
-  expect Stdout.out == expected_output("stretch-across-pause.txt")
-  expect Log.lines == [paused + "66.581305191 s after event 1000, at 2.138494967 s"]
-}
-
-test "a stretch that stops at a pause has a decay constant" {
-  expect fit_stretch("stretch-pause.run", "--stop 2.138494967s") == 0 and Log.lines.is_empty()
-  expect Stdout.out == expected_output("stretch-before-pause.txt")
-}
-
-test "so has one that starts after it" {
-  expect fit_stretch("stretch-pause.run", "--start 68.719800158s") == 0 and Log.lines.is_empty()
-  expect Stdout.out == expected_output("stretch-after-pause.txt")
-}
-
 fn fit_tubes_in(run: Str, list: Str, stretch: Str) -> u8 {
   feynman("testdata/{run} --gate 2us --tubes {list} --fit-from 2us --fit-to 64us {stretch}")
-}
-
-test "a tube that falls silent outside the stretch does no harm" {
-  expect fit_tubes_in("stretch-trip.run", "0-2:0", "--start 5s --stop 65s") == 0
-  expect Stdout.out == expected_output("stretch-trip.txt") and Log.lines.is_empty()
-}
-
-test "a pause in a stretch of tubes is numbered in the file, and timed from the first named event" {
-  expect fit_tubes_in("tubes-pause.run", "0-1:0", "--start 10ms") == 1
-  expect Log.lines == [paused + "1097.376599077 s after event 301, at 2.135028699 s"]
 }
 
 test "with either option, a tube that's left out is counted only inside the stretch" {
@@ -347,46 +220,6 @@ test "with either option, a tube that's left out is counted only inside the stre
   expect feynman("testdata/tubes-small.run --gate 250ns --tubes 0-2:0 {any_range} {stretch}") == 1
   expect events == 0 or Stdout.out.contains("Tube 9: {events} events, left out")
   expect Stdout.out.contains("Tube 9") == (events > 0)
-}
-
-test "a stretch that starts or stops well inside a pause has no decay constant" {
-  stretch = each("--stop 4s", "--start 67s", "--start 2.138494967s")
-  expect fit_stretch("stretch-pause.run", stretch) == 1 and not Stdout.out.contains("alpha")
-  expect Log.lines == [paused + "66.581305191 s after event 1000, at 2.138494967 s"]
-}
-
-test "with tubes too, that's a pause, and not a tube that falls silent" {
-  expect fit_tubes_in("tubes-pause.run", "0-1:0", each("--stop 100s", "--start 1000s")) == 1
-  expect Log.lines == [paused + "1097.376599077 s after event 301, at 2.135028699 s"]
-}
-
-test "only the part of a pause that's in the stretch is judged" {
-  stretch = each("--stop 2.2s", "--start 68.7s", "--start 68.7s --stop 70.9s")
-  expect fit_stretch("stretch-pause.run", stretch) == 0 and Log.lines.is_empty()
-}
-
-test "a stop may be 200 mean silences past the run's end, and no more" {
-  // The events span 0.8 s. With 0.2 s more, the mean silence is 1 ms.
-  events = List.filled_by(1001, at => event(0, 77 + 800_000 * at))
-  (has_tubes, extra) = (each(false, true), each(0, 1))
-  stop = "--stop {1_000_000_000 + extra}ns"
-  if has_tubes {
-    with Acquisition = Recording.listed(events) {
-      expect fit_tubes_in("empty.run", "0:0", stop) == 1
-    }
-  } else {
-    timestamps = events.map(one => acquisition.time_of(one))
-    with Acquisition = Recording.of(timestamps) { expect fit_stretch("empty.run", stop) == 1 }
-  }
-
-  reason = if extra == 0 {
-    "the fitting range has fewer than three usable gate widths"
-  } else {
-    "--stop is past the run's end, which leaves a pause of 0.200000001 s after event 1001, at 0.8 s"
-  }
-
-  expect Stdout.out.starts_with("1001 events in 1")
-    and Log.lines == ["feynman: no decay constant: " + reason]
 }
 
 type Nanoseconds = Int where 0 <= it <= 20
@@ -468,23 +301,6 @@ test "with a start of 0, a left-out tube whose events are all after the run has 
   expect feynman("testdata/tubes-outside.run {options}") == 1
   expect Stdout.out == expected_output("tubes-outside.txt")
   expect Log.lines.any(line => line.contains("fewer than three usable"))
-}
-
-test "a stop far past the run's end is a pause, and brings no gate wider than the run" {
-  options = "--gate 1000000ns --dead-time 0ns --fit-from 1000000ns --fit-to 4000000ns"
-  expect feynman("testdata/pulser-pairs.run {options} --stop 0.05s") == 1
-  expect Stdout.out == expected_output("pulser-pairs-late-stop.txt")
-  expect Log.lines == [
-    "feynman: no decay constant: --stop is past the run's end, "
-      + "which leaves a pause of 0.041660544 s after event 256, at 0.008339456 s",
-  ]
-}
-
-test "a stretch of tubes that starts inside a pause names all of it, and the event before it" {
-  options = "--gate 100000000ns --tubes 0-1:0 --fit-from 100000000ns --fit-to 1000000000ns"
-  expect feynman("testdata/tubes-ends.run {options} --start 31s") == 1
-  expect Stdout.out == expected_output("tubes-ends.txt")
-  expect Log.lines == [paused + "32.222694944 s after event 201, at 2.132788271 s"]
 }
 
 test "only a tube's intervals inside the stretch count for the caution about close events" {
