@@ -44,4 +44,4 @@ These have tubes, and an event is written here as tube@time.
 | double-stretch.run | 1,402 events of tubes 0 to 2 in 135 s, whose shortest intervals from 10 to 130 s are 203, 13 and 0 ns |
 | stretch-trip.run | 2,505 events of tubes 0 to 2, one of which trips, and of two others that are left out |
 
-expected/ has what the program should print for the cases in src/main.tests.
+expected/ has what the program should print for the tests in src/main.tests and src/cases/.
