@@ -3,7 +3,8 @@
 import os
 import random
 import struct
-import subprocess
+
+from support import feynman
 
 random.seed(1)
 BYTES = [bytes([byte]) for byte in range(1, 256) if byte not in b"./"]
@@ -24,7 +25,6 @@ for events, path in enumerate(paths, 3):
     with open(path, "wb") as file:
         file.write(struct.pack(f"<{events}q", *range(events)))
 
-options = "--gate 1ns --dead-time 0 --fit-from 1ns --fit-to 1ns".split()
 for events, path in enumerate(paths, 3):
-    ran = subprocess.run([os.environ["PROGRAM"], path, *options], capture_output=True)
-    assert ran.returncode == 1 and ran.stdout.startswith(b"%d events in " % events), ran
+    ran = feynman(path, "--dead-time 0", gate="1ns", fit_from="1ns", fit_to="1ns")
+    assert ran.returncode == 1 and ran.stdout.startswith(f"{events} events in "), ran

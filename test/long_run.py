@@ -2,21 +2,17 @@
 """Runs the built program on ten million events, in two million million gates of a nanosecond, and
 compares the curve with one that's worked out in exact arithmetic."""
 import array
-import os
-import subprocess
 from fractions import Fraction
+
+from support import analyze
 
 # Events come in simultaneous pairs, at a steady period, on a clock that started long before.
 PAIRS, PERIOD, START = 5_000_000, 3 << 17, 1 << 62
 SPAN = (PAIRS - 1) * PERIOD
 
-timestamps = array.array("q", bytes(16 * PAIRS))
-timestamps[0::2] = timestamps[1::2] = array.array("q", range(START, START + SPAN + 1, PERIOD))
-with open("long.run", "wb") as file:
-    timestamps.tofile(file)
-
-options = "--gate 1ns --dead-time 0 --fit-from 1ms --fit-to 1s".split()
-ran = subprocess.run([os.environ["PROGRAM"], "long.run", *options], capture_output=True, text=True)
+timestamps = array.array("Q", bytes(16 * PAIRS))
+timestamps[0::2] = timestamps[1::2] = array.array("Q", range(START, START + SPAN + 1, PERIOD))
+ran = analyze(timestamps, "--dead-time 0", gate="1ns", fit_from="1ms", fit_to="1s")
 assert ran.returncode == 1 and "no significant excess" in ran.stderr, ran
 
 rows = [line.split() for line in ran.stdout.split("Y_fitted\n")[1].splitlines()]
