@@ -46,16 +46,6 @@ pause 594182 300 > paused.run
 expect_exit 1 paused.run
 expect_text err 'no decay constant: the run has a pause of 300.00035521 s after event 594182, at 149.999366225 s'
 
-# Each command in README.md on getting round a pause prints the line that's shown under it.
-grep -A1 '^    tmp/main tmp/paused.run ' "$(dirname "$0")/../README.md" | grep '^    ' > examples
-test "$(wc -l < examples)" = 8
-while read -r _ _ options && read -r shown; do
-  code=0
-  "$PROGRAM" paused.run $options > out 2>&1 || code=$?
-  expect_text out "$shown"
-  case $shown in alpha*) test "$code" = 0 ;; *) test "$code" = 1 ;; esac
-done < examples
-
 # A stretch from one event to another gives what cutting the file by hand does.
 head -c $((594182 * 8)) paused.run > before.run
 tail -c +$((594182 * 8 + 1)) paused.run > after.run

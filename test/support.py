@@ -9,6 +9,7 @@ import sys
 PROJECT = pathlib.Path(__file__).resolve().parent.parent
 sys.path.append(str(PROJECT / "tools"))  # So that a script can import the simulator.
 
+README = (PROJECT / "README.md").read_text()
 SECOND = 10**9
 TIME_BITS = (1 << 56) - 1
 UNSTEADY = "the count rate isn't steady, so take a shorter stretch or end the range lower"
@@ -26,6 +27,34 @@ def analyze(events, options, **widths):
     """The same, for a run of these events."""
     pathlib.Path("events.run").write_bytes(array.array("Q", events))
     return feynman("events.run", options, **widths)
+
+
+def run_readme_examples(*, about_tubes):
+    """Runs README.md's commands as they're written, and returns how many there were. Each has to
+    print the lines that are under it, where "..." stands for any lines."""
+    os.mkdir("tmp")
+    os.symlink(PROJECT / "tools", "tools")
+    blocks = re.findall(r"^```console\n(.*?)^```", README, re.M | re.S)
+    own = "".join(block for block in blocks if ("--tubes" in block) == about_tubes)
+    examples = re.findall(r"^\$ (.*)\n((?:(?!\$ ).*\n)*)", own, re.M)
+    for command, shown in examples:
+        command = command.replace("tmp/main", '"$PROGRAM"')
+        ran = subprocess.run(command, shell=True, capture_output=True, text=True)
+        assert ran.returncode == (1 if "no decay constant" in shown else 0), ran
+        assert ran.stderr == "".join(re.findall(r"^feynman: .*\n", shown, re.M)), ran
+        pattern = r"(?:.*\n)*".join(map(re.escape, shown.split("...\n")))
+        assert re.fullmatch(pattern, ran.stdout + ran.stderr), ran
+    return len(examples)
+
+
+def read_events(path):
+    return array.array("Q", pathlib.Path(path).read_bytes())
+
+
+def expect_alpha(ran, alpha):
+    """Expects this alpha with no caution, and README.md to give the same figure."""
+    assert ran.returncode == 0 and not ran.stderr and f"= {alpha} per s" in ran.stdout, ran
+    assert alpha in README, alpha
 
 
 def expect_true_alpha(ran):
