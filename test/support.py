@@ -72,3 +72,7 @@ def expect_no_fit(ran, reason):
 def expect_close_events(ran, events, alpha):
     caution = f"feynman: caution: two {events} apart, which is under half the dead time\n"
     assert ran.returncode == 0 and ran.stderr == caution and f"= {alpha} per s" in ran.stdout, ran
+
+
+def expect_bad_file(ran, words):
+    assert ran.returncode == 2 and not ran.stdout and words in ran.stderr, ran
