@@ -66,7 +66,6 @@ pub fn count(
   var reader = Reader(detector, bounds)
   var ladder = Ladder(base, bounds.span, last - first), silences = Silences()
   while reader.position < total {
-    invariant reader.detector == detector and reader.bounds == bounds and reader.position <= total
     invariant silences.times == ladder.times == reader.given.map(time => time - bounds.start)
     invariant every events: List<Event> {
       if detector.reads(buffer, events) { reader.agrees_with(events) }

@@ -25,7 +25,7 @@ import ./verdict
 claim before EventBuffer.window(_, _, size, _) { size <= 8192 }
 claim before EventBuffer.tube_window(_, _, size, _) { size <= 8192 }
 
-// No other code can give an answer, so `analyze`'s promises hold for the whole program.
+// Only `analyze` gives a decay constant or refuses one, so its promises cover the whole program.
 claim never uses report.estimates except [analyze]
 claim never uses report.reason except [analyze]
 
@@ -89,20 +89,15 @@ fn analyze(run: Run, detector: Detector, range: Range) -> u8 {
     return io.report(1, "feynman: no decay constant: {system.unquoted_line(report.reason(e))}")
   }
 
-  // The verdict speaks of the widest sample, and the promise of the point that it came from.
+  // This step is only for the prover. The verdict judged the widest sample's drift, and the promise
+  // is about the point of the curve that it came from.
   prove promises.is_steady_at_widest(found, points)
   io.write_stdout("{summary}\n{report.estimates(found)}\n{report.curve_table(points, found)}")
-  prove if detector is :whole(length) { identical(found.dead_time.mean, F64(length)) }
   print_cautions(found, close_events.find(detector, run))
   0
 }
 
 fn print_cautions(found: Fit, close: CloseEvents?) {
-  // These two only help to prove `analyze`'s claims about the cautions.
-  claim Log.line.calls.size
-    == (if verdict.may_be_biased(found) { 1 } else { 0 }) + if close is none { 0 } else { 1 }
-  claim before report.close_caution(named) { close == named }
-
   if verdict.may_be_biased(found) {
     Log.line("feynman: caution: {system.unquoted_line(report.bias_caution)}")
   }

@@ -30,8 +30,6 @@ proof fn window_is_read(
       window[from..to],
       window[to..],
     )
-    prove detector.run_in(events[..position + window.size])
-      == detector.run_in(events[..position]) + window[..from] + window[from..to] + window[to..]
   }
 }
 
@@ -52,8 +50,6 @@ proof fn tube_window_is_read(
     }
   } by {
     gains_middle(bounds, list, events[..position], window[..from], window[from..to], window[to..])
-    prove events[..position + window.size]
-      == events[..position] + window[..from] + window[from..to] + window[to..]
   }
 }
 
