@@ -1,5 +1,4 @@
 // Tallies a run at every gate width in one pass, a batch of events at a time.
-import hint
 import ./gates { Gate, Time, Width, are_gates_of, count_at, events_before, events_in }
 import ./tally { Tally }
 
@@ -63,7 +62,6 @@ pub fn Ladder.add(edit self, batch: [Time]) {
   claim @span == old @span and @tallies.size == old @tallies.size
   claim every i, tally in @tallies { tally.width == (old @tallies)[i].width }
 
-  hint.no_inline()  // Inlined into its one caller, this made counting about 4% slower.
   latest = batch.last() else @latest
   spec before = @tallies
   if @tallies.size > 0 {
