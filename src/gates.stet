@@ -54,6 +54,7 @@ pub fn count(times: [Time], width: Width) -> List<Gate> {
   claim every index: Int { count_at(result, index) == events_in(times, width, index) }
 
   var gates = List<Gate>()
+  gates.reserve(times.size)
   for time in times { add(edit gates, Gate { index: time / width, count: 1 }) }
   gates
 }
@@ -70,6 +71,7 @@ pub fn doubled(gates: [Gate]) -> List<Gate> {
   }
 
   var pairs = List<Gate>()
+  pairs.reserve(gates.size)
   for gate in gates {
     add(edit pairs, Gate { index: gate.index / 2, count: gate.count })
   }
